@@ -1,0 +1,24 @@
+// The mandala before and after the brushes.
+import ./dots
+import ./mandala { Spot, grain_count }
+import ./sand { Disc, Sand }
+import ./scene
+
+pub view Circle() {
+  live every_spot = List.filled_by(grain_count, spot => Spot(spot))
+
+  <section aria-label="The circle">
+    <figure id="laid">
+      <Disc label="The mandala as it was laid: an eight-pointed star in a ring of petals">
+        <Sand dots={dots.at_home(scene.original)}/>
+      </Disc>
+      <figcaption><h2>"As it was laid"</h2></figcaption>
+    </figure>
+    <figure id="swept">
+      <Disc label="The sand as the brushes left it">
+        <Sand dots={dots.as_swept(scene.original, scene.sand, @every_spot)}/>
+      </Disc>
+      <figcaption><h2>"As it was swept"</h2></figcaption>
+    </figure>
+  </section>
+}

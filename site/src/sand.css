@@ -1,0 +1,10 @@
+/* A layer of its own saves a disc from being painted again whenever something near it moves. */
+svg { display: block; width: 100%; will-change: transform }
+circle { fill: var(--slate); stroke: var(--hairline); vector-effect: non-scaling-stroke }
+path { pointer-events: none }
+
+.lapis { stroke: var(--lapis) }
+.madder { stroke: var(--madder) }
+.jade { stroke: var(--jade) }
+.saffron { stroke: var(--saffron) }
+.chalk { stroke: var(--chalk) }
