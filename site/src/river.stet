@@ -10,7 +10,7 @@ pub table Stop | title: Str       | room: Int {
   mill         | "Water Mill"     | 1400
   terrace      | "Rice Terrace"   | 2300
   pool         | "Gorge Pool"     | 1700
-  sandbar      | "Little Sandbar" | 800
+  sandbar      | "Little Sandbar" | 900
   ferry        | "Ferry Landing"  | 1500
   mangroves    | "Mangroves"      | 1800
   sea          | "Sea"            | 12_800

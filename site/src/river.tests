@@ -5,11 +5,11 @@ fn shares(rain: Rain) -> List<Int> {
 }
 
 test "gentle rains fill every stop, and the sea takes what's left" {
-  expect shares(0) == [0, 2000, 1400, 2300, 1700, 800, 1500, 1800, 1300]
+  expect shares(0) == [0, 2000, 1400, 2300, 1700, 900, 1500, 1800, 1200]
 }
 
 test "the heaviest rains leave the banks three fifths as much" {
-  expect shares(8) == [0, 1200, 840, 1380, 1020, 480, 900, 1080, 5900]
+  expect shares(8) == [0, 1200, 840, 1380, 1020, 540, 900, 1080, 5840]
 }
 
 test "a grain waits, travels at an even pace, and settles" {

@@ -6,6 +6,10 @@ import ./mandala { Board, Spot }
 pub const longest = 60
 pub type Minutes = Int where 0 <= it <= longest
 
+// Where the page stops calling a sweep brief, and where it starts calling one patient.
+pub const longest_brief = 8
+pub const shortest_patient = 45
+
 const ring_width = 16.0
 const rings_in_a_stroke = 44
 
@@ -26,7 +30,7 @@ fn plan_stroke(board: Board, minute: Int) -> Stroke {
   center = polar([560.0, 700.0, 420.0][minute % 3], 0.16 + F64(minute) * golden_turn)
 
   // The brushes begin softly and grow bolder, and each stroke goes against the one before.
-  strength = min(0.1 + 0.022 * F64(minute), 1.2)
+  strength = 0.13 + 0.022 * F64(minute)
   twist = if minute % 2 == 0 { strength } else { -strength }
 
   var rings = List<Ring>()

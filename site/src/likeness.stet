@@ -1,0 +1,49 @@
+// Measures what a picture looks like, so that its caption can describe what is really there.
+import ./geometry { Point, origin }
+import ./mandala { Grain, grain_count, radius }
+import ./pictures { Picture }
+
+pub type Likeness = empty | sparse | wedge | ribbons | whole
+
+// The circle is cut into patches of equal area, by slices and by bands.
+const slices = 12
+const bands = 3
+const patch_count = slices * bands
+
+// With fewer grains than this, there's no telling what a picture is of.
+const fewest_to_judge = 250
+
+// A grain this many turns outside a wedge still reads as part of its torn edge.
+const torn_edge = 0.04
+
+pub fn judge(picture: Picture) -> Likeness {
+  claim (result == :empty) == picture.grains.is_empty()
+
+  if picture.grains.is_empty() { return :empty }
+  if picture.grains.size < fewest_to_judge { return :sparse }
+  if patches_reached(picture.grains) == patch_count { return :whole }
+  if is_wedge(picture) { :wedge } else { :ribbons }
+}
+
+// A stray grain isn't enough: a patch counts if it has a fifth of an even share.
+fn patches_reached(grains: [Grain]) -> Int {
+  var tally = List.filled(patch_count, 0)
+  for grain in grains { tally[patch_of(grain.home)] += 1 }
+  tally.count(found => found > 0 and 5 * found * patch_count >= grains.size)
+}
+
+fn patch_of(home: Point) -> Int {
+  slice = (origin.turns_to(home) * F64(slices)).to_int_clamped(0, slices - 1)
+  band = (home.x * home.x + home.y * home.y) * bands / (radius * radius)
+  band * slices + slice
+}
+
+// Whether three grains in four were laid in the very wedge that they were scooped from.
+fn is_wedge(picture: Picture) -> Bool {
+  (some(first), some(last)) = (picture.spots.first(), picture.spots.last()) else return false
+  start = F64(first) / F64(grain_count) - torn_edge
+  width = F64(last - first) / F64(grain_count) + 2.0 * torn_edge
+  inside =
+    picture.grains.count(grain => (origin.turns_to(grain.home) - start).floor_mod(1.0) < width)
+  4 * inside >= 3 * picture.grains.size
+}
