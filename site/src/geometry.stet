@@ -20,6 +20,10 @@ pub fn Point.distance_to(self, other: Point) -> F64 {
   (across * across + down * down).sqrt()
 }
 
+pub fn Point.toward(self, other: Point, fraction: F64) -> Point {
+  rounded(F64(@x) + F64(other.x - @x) * fraction, F64(@y) + F64(other.y - @y) * fraction)
+}
+
 // The direction in which `other` lies, from 0 up to 1.
 pub fn Point.turns_to(self, other: Point) -> F64 {
   (F64(other.x - @x).atan2(F64(@y - other.y)) / radians_per_turn).floor_mod(1.0)
