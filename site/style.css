@@ -6,6 +6,7 @@
 :root {
   --font-heading: "Iowan Old Style", "Palatino Linotype", Palatino, Georgia, "Liberation Serif", serif;
   --night: #11161f;
+  --land: #171e2a;
   --slate: #090c12;
   --hairline: #2c3545;
   --ivory: #efe7d6;

@@ -1,18 +1,21 @@
 import ./circle { Circle }
-import ./scene
-import ./sweep
+import ./sliders { Sliders }
+import ./transit_map { TransitMap }
 
 view Page() {
   <main class="dark">
-    <h1>"Where the Sand Goes"</h1>
-    <Circle/>
-    <input
-      type="range"
-      aria-label="Sweeping"
-      min="0"
-      max={sweep.longest}
-      value={scene.minutes}
-      on.input={scene.sweep_for(value)}
-    />
+    <header>
+      <h1>"Where the Sand Goes"</h1>
+      <p>
+        "Monks in Bhutan sweep up a finished sand mandala and pour it into a river. "
+        "Follow the grains, and touch any stop to see them drawn back where they first lay. "
+        <em>"This pattern and this route are imagined."</em>
+      </p>
+    </header>
+    <div class="stage">
+      <Circle/>
+      <TransitMap/>
+    </div>
+    <Sliders/>
   </main>
 }

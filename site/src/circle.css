@@ -1,3 +1,3 @@
-section { display: grid; grid-template-columns: 1fr 1fr; gap: 1rem }
+section { display: grid; gap: 1rem }
 figcaption { margin-top: 0.4rem; text-align: center }
 h2 { font-size: 1.1rem }

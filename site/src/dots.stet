@@ -1,8 +1,12 @@
 // Thousands of grains are too many to be an element each, so each color is drawn as one path of
 // lines that have no length. Their round ends are the dots.
 import ./geometry { Point }
+import ./likeness
 import ./mandala { Board, Grain, Spot }
 import ./pattern { Color }
+
+// At this width, the grains of the whole mandala just touch.
+pub const grain_width = 17
 
 pub data Dot { at: Point, color: Color }
 
@@ -19,6 +23,11 @@ pub fn at_home(grains: [Grain]) -> List<Dot> {
 // Grains drawn where the brushes left them.
 pub fn as_swept(original: Board, sand: Board, spots: [Spot]) -> List<Dot> {
   spots.map(spot => Dot { at: original[spot].home, color: sand[spot].color })
+}
+
+// The width at which scattered grains would nearly fill the gaps between them.
+pub fn filling_width(grains: [Grain]) -> Int {
+  (F64(grain_width) / max(likeness.density(grains), 0.04).pow(0.4)).round().to_int_clamped()
 }
 
 pub fn path(dots: [Dot], color: Color) -> Text {

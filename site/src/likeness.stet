@@ -25,6 +25,11 @@ pub fn judge(picture: Picture) -> Likeness {
   if is_wedge(picture) { :wedge } else { :ribbons }
 }
 
+// How thickly the grains lie in the part of the circle that they reach. The original's is 1.
+pub fn density(grains: [Grain]) -> F64 {
+  F64(grains.size * patch_count) / F64(grain_count * max(patches_reached(grains), 1))
+}
+
 // A stray grain isn't enough: a patch counts if it has a fifth of an even share.
 fn patches_reached(grains: [Grain]) -> Int {
   var tally = List.filled(patch_count, 0)

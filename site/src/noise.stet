@@ -4,7 +4,7 @@
 pub type Percentile = Int where 0 <= it < 100
 
 // Each use has its own stream, so that a grain's pace, say, tells nothing of when it leaves.
-pub type Stream = outward | sideways | tear | departure | pace | lane
+pub type Stream = outward | sideways | tear | departure | pace | lane | raindrop
 
 pub fn percentile(stream: Stream, index: Int) -> Percentile {
   var bits = u32.wrap(index) +% (u32(Int(stream) + 1) *% 0x9e3779b9)

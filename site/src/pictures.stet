@@ -42,6 +42,10 @@ pub fn picture_of(place: Place, sand: Board, journeys: Timetable, week: Week) ->
   Picture { place, spots, grains }
 }
 
+pub fn find(pictures: [Picture], place: Place) -> Picture {
+  pictures.first_where(picture => picture.place == place) else panic("every place has a picture")
+}
+
 pub fn laid_together(pictures: [Picture]) -> List<Grain> {
   pictures.flat_map(picture => picture.grains)
 }

@@ -25,3 +25,14 @@ pub fn in_order(dots: [Dot]) -> List<Dot> {
 pub fn number(text: Str) -> Int {
   text.replace(",", "").to_int() else panic("that isn't a number")
 }
+
+// The counts on the map, from the Pouring Steps down to the Sea, and then the travelers'.
+pub fn counts(tab: BrowserTab) -> List<Int> {
+  tab.texts(css(".station .count")).map(text => number(text))
+}
+
+pub fn roundel(tab: BrowserTab, title: Str) -> List<Dot> {
+  drawn(tab, "button[aria-label='{title}']")
+}
+
+pub fn slide_to_year(tab: BrowserTab, year: Int) { tab.type("Years", "{year * 52}") }

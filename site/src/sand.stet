@@ -1,4 +1,4 @@
-import ./dots { Dot, path }
+import ./dots { Dot, grain_width, path }
 import ./pattern { Color }
 
 // The drawing reaches this far from its center, which leaves a margin round the sand.
@@ -15,9 +15,6 @@ pub view Disc(label: Str, children: view()) {
     children()
   </svg>
 }
-
-// At this width, the grains of the whole mandala just touch.
-pub const grain_width = 17
 
 pub view Sand(dots: List<Dot>, width: Int = grain_width) {
   <g stroke-width={width} stroke-linecap="round" fill="none">

@@ -1,0 +1,23 @@
+main {
+  --margin: max(clamp(1rem, 2.5vw, 2.5rem), (100vw - 110rem) / 2);
+  display: grid;
+  grid-template: auto 1fr auto / minmax(0, 1fr);
+  min-height: 100dvh;
+  background: var(--night);
+  color: var(--ivory);
+}
+
+header { display: flex; flex-wrap: wrap; gap: 0.4rem 2.5rem; align-items: center; padding: 1.1rem var(--margin) 0 }
+h1 { font-size: clamp(1.9rem, 3vw, 2.6rem) }
+header p { flex: 1 1 28rem; max-width: 46rem; color: var(--mist) }
+
+/* The map is as large as the window's height allows, and the circles keep in step with it. */
+.stage {
+  --map: clamp(29rem, 100dvh - 12.5rem, 54rem);
+  display: grid;
+  grid-template-columns: min(var(--map) * 0.38, 18vw) min(var(--map) * 1.04, 45vw) minmax(0, 30rem);
+  gap: 2.2vw;
+  justify-content: space-between;
+  align-items: center;
+  padding: 1rem var(--margin);
+}

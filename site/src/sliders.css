@@ -1,0 +1,18 @@
+/* The sliders stay in reach, whichever drawing is on the screen. */
+section {
+  position: sticky;
+  bottom: 0;
+  z-index: 1;
+  display: grid;
+  grid-template-columns: 1fr 0.8fr 1.3fr;
+  gap: 0.4rem clamp(1.2rem, 3vw, 3rem);
+  align-items: center;
+  padding: 0.8rem var(--margin);
+  border-top: 1px solid var(--hairline);
+  background: var(--slate);
+}
+
+.slider { display: grid; grid-template-columns: auto 1fr; gap: 0.2rem 0.5rem; align-items: center }
+label { display: flex; gap: 0.45rem; align-items: center; color: var(--ivory); font-weight: 500 }
+.setting { color: var(--saffron); text-align: end; white-space: nowrap; font-variant-numeric: tabular-nums }
+input { grid-column: 1 / -1; width: 100%; min-width: 0; height: 1.75rem; margin: 0; cursor: pointer }

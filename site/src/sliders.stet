@@ -1,0 +1,52 @@
+import icons { Icon }
+import ./river
+import ./scene
+import ./sweep
+import ./words
+
+const weeks_in_a_season = 13
+
+pub view Sliders() {
+  <section aria-label="Sliders">
+    <div class="slider">
+      <label for="sweeping"><Icon name={icons.brush}/>"Sweeping"</label>
+      <span class="setting">{words.sweeping(scene.minutes)}</span>
+      <input
+        id="sweeping"
+        type="range"
+        min="0"
+        max={sweep.longest}
+        aria-valuetext={words.sweeping(scene.minutes)}
+        value={scene.minutes}
+        on.input={scene.sweep_for(value)}
+      />
+    </div>
+    <div class="slider">
+      <label for="rains"><Icon name={icons.cloud_rain}/>"Rains"</label>
+      <span class="setting">{words.rains(scene.rain)}</span>
+      <input
+        id="rains"
+        type="range"
+        min="0"
+        max={river.heaviest_rain}
+        aria-valuetext={words.rains(scene.rain)}
+        value={scene.rain}
+        on.input={scene.set_rain(value)}
+      />
+    </div>
+    <div class="slider">
+      <label for="years"><Icon name={icons.hourglass}/>"Years"</label>
+      <span class="setting">{words.time(scene.week)}</span>
+      <input
+        id="years"
+        type="range"
+        min="0"
+        max={river.last_week}
+        step={weeks_in_a_season}
+        aria-valuetext={words.time(scene.week)}
+        value={scene.week}
+        on.input={scene.go_to(value)}
+      />
+    </div>
+  </section>
+}

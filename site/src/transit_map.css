@@ -1,0 +1,46 @@
+section {
+  position: relative;
+  container-type: inline-size;
+  width: 100%;
+  aspect-ratio: 3200 / 3050;
+  overflow: clip;
+  border-radius: 1rem;
+  background: var(--land);
+}
+
+svg { position: absolute; inset: 0; width: 100%; height: 100% }
+#afloat { will-change: transform }
+
+polyline { fill: none; stroke-linejoin: round }
+.banks { stroke: var(--ripple) }
+.water { stroke: var(--water) }
+
+/* A station is placed by the center of its roundel, and its name hangs below that. */
+.station {
+  --roundel: 14.5cqw;
+  position: absolute;
+  display: grid;
+  justify-items: center;
+  gap: 0;
+  width: max-content;
+  padding: 0;
+  background: none;
+  translate: -50% calc(var(--roundel) / -2);
+  font-size: max(0.66rem, 2.2cqw);
+  line-height: 1.2;
+  cursor: pointer;
+}
+
+.smallest, .travelers { --roundel: 12cqw }
+
+.roundel {
+  width: var(--roundel);
+  margin-bottom: 1.2cqw;
+  border-radius: 50%;
+  background: var(--slate);
+  outline: 0.45cqw solid var(--ivory);
+}
+
+.travelers .roundel { outline: 0.3cqw dashed var(--ripple) }
+.name { color: var(--ivory); font-weight: 600 }
+.count { color: var(--mist); font-weight: 400; font-variant-numeric: tabular-nums }

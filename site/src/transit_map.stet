@@ -1,0 +1,60 @@
+// The river, with each place's picture in its roundel.
+import ./dots
+import ./geometry { Point }
+import ./pictures { Picture }
+import ./river { Place }
+import ./route { Line, map_height, map_width }
+import ./sand { Disc, Sand }
+import ./scene
+import ./scenery { Scenery }
+import ./words
+
+// The travelers have no stop, so their picture is in a corner, like a map's key.
+const travelers_corner = Point { x: 270, y: 2540 }
+
+pub view TransitMap() {
+  live line = Line()
+  live outline = @line.outline()
+  live travelers = pictures.find(scene.gallery, :traveling)
+
+  <section id="map" aria-label="The river">
+    <svg viewBox="0 0 {map_width} {map_height}" aria-hidden="true">
+      <Scenery rain={scene.rain}/>
+      <polyline class="banks" points={@outline} stroke-width={route.river_width(scene.rain) + 16}/>
+      <polyline class="water" points={@outline} stroke-width={route.river_width(scene.rain)}/>
+    </svg>
+    <svg id="afloat" viewBox="0 0 {map_width} {map_height}" aria-hidden="true">
+      <Sand dots={@line.afloat(@travelers, scene.journeys, scene.rain, scene.week)} width={12}/>
+    </svg>
+    for i, picture in scene.gallery key i { <Station picture={picture}/> }
+  </section>
+}
+
+fn position(place: Place) -> Point {
+  match place {
+    :resting(stop) => route.station(stop)
+    :traveling => travelers_corner
+  }
+}
+
+view Station(picture: Picture) {
+  live title = "{words.title(picture.place)}"
+  live at = position(picture.place)
+
+  <button
+    class="plain station"
+    class.travelers={picture.place == :traveling}
+    class.smallest={picture.place == :resting(:sandbar)}
+    style.left="{100.0 * F64(@at.x) / F64(map_width)}%"
+    style.top="{100.0 * F64(@at.y) / F64(map_height)}%"
+    aria-label={@title}
+  >
+    <span class="roundel">
+      <Disc label="A small picture of {words.grains(picture.grains.size)}">
+        <Sand dots={dots.at_home(picture.grains)} width={dots.filling_width(picture.grains)}/>
+      </Disc>
+    </span>
+    <span class="name">{@title}</span>
+    <span class="count">{picture.grains.size.with_commas()}</span>
+  </button>
+}

@@ -1,0 +1,55 @@
+import test_tabs { css, open_tab }
+import ./reading { counts, drawn, in_order, roundel, slide_to_year }
+
+with test_tabs
+
+test "the sand starts at the steps, and the rains decide where it ends" {
+  tab = open_tab("/")
+  slide_to_year(tab, 0)
+  expect counts(tab) == [12_800, 0, 0, 0, 0, 0, 0, 0, 0, 0]
+  slide_to_year(tab, 60)
+  expect counts(tab) == [0, 1600, 1120, 1840, 1360, 720, 1200, 1440, 3520, 0]
+  tab.type("Rains", "8")
+  expect counts(tab) == [0, 1200, 840, 1380, 1020, 540, 900, 1080, 5840, 0]
+  expect tab.texts(css(".setting")) == ["Brief, 5 minutes", "Great monsoons", "60 years"]
+}
+
+test "the roundels hold what their counts say, and add up to the original" {
+  tab = open_tab("/")
+  tab.type("Sweeping", each("2", "60"))
+  slide_to_year(tab, 7)
+  all = tab.texts(css(".station .name")).map(title => roundel(tab, title))
+  expect all.map(picture => picture.size) == counts(tab)
+  expect in_order(all.flat_map(picture => picture)) == drawn(tab, "#laid")
+}
+
+test "the grains on the line are the travelers, color for color" {
+  tab = open_tab("/")
+  afloat = drawn(tab, "#afloat").map(dot => Int(dot.color))
+  expect afloat.size > 1000
+  expect afloat.sorted() == roundel(tab, "Travelers").map(dot => Int(dot.color)).sorted()
+}
+
+test "after one year no traveler has got as far as the footbridge" {
+  tab = open_tab("/")
+  slide_to_year(tab, 1)
+  afloat = drawn(tab, "#afloat")
+  expect afloat.any(dot => dot.at.x > 700)
+  expect afloat.all(dot => 360 < dot.at.x < 1340 and 230 < dot.at.y < 570)
+}
+
+test "sliding back in time finds every grain where it was" {
+  tab = open_tab("/")
+  slide_to_year(tab, 12)
+  before = (drawn(tab, "#afloat"), roundel(tab, "Water Mill"), counts(tab))
+
+  slide_to_year(tab, 40)
+  expect drawn(tab, "#afloat") != before.0
+  for (slider, away, back) in [("Rains", "8", "4"), ("Sweeping", "50", "5")] {
+    tab.type(slider, away)
+    tab.type(slider, back)
+  }
+
+  slide_to_year(tab, 12)
+  expect (drawn(tab, "#afloat"), roundel(tab, "Water Mill"), counts(tab)) == before
+}

@@ -1,0 +1,46 @@
+// What the page calls its places and its sliders' settings.
+import ./river { Place, Rain, Week, weeks_in_a_year }
+import ./sweep { Minutes }
+
+pub fn title(place: Place) -> Str {
+  match place {
+    :resting(stop) => stop.title
+    :traveling => "Travelers"
+  }
+}
+
+pub fn grains(count: Int) -> Text {
+  if count == 1 { "1 grain" } else { "{count.with_commas()} grains" }
+}
+
+pub fn sweeping(minutes: Minutes) -> Text {
+  length = minutes.with_noun("minute", "minutes")
+  if minutes == 0 { return "Not at all" }
+  if minutes <= sweep.longest_brief { return "Brief, {length}" }
+  if minutes < sweep.shortest_patient { "Unhurried, {length}" } else { "Patient, {length}" }
+}
+
+pub table rains(rain: Rain) -> Str {
+  0 => "Mist"
+  1 => "Drizzle"
+  2 => "Light"
+  3 => "Showery"
+  4 => "Steady"
+  5 => "Soaking"
+  6 => "Heavy"
+  7 => "Torrential"
+  8 => "Great monsoons"
+}
+
+pub fn year(week: Week) -> Int { week / weeks_in_a_year }
+
+pub fn time(week: Week) -> Text {
+  if week == 0 { return "Just poured" }
+  if year(week) == 0 { "Under a year" } else { year(week).with_noun("year", "years") }
+}
+
+expect [0, 1, 1200].map(grains) == ["0 grains", "1 grain", "1,200 grains"]
+expect sweeping(0) == "Not at all" and sweeping(1) == "Brief, 1 minute"
+expect sweeping(8) == "Brief, 8 minutes" and sweeping(9) == "Unhurried, 9 minutes"
+expect sweeping(44) == "Unhurried, 44 minutes" and sweeping(45) == "Patient, 45 minutes"
+expect time(0) == "Just poured" and time(51) == "Under a year" and time(103) == "1 year"
