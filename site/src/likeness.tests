@@ -51,7 +51,7 @@ test "after any patient sweep, in any rains, every stop ends up with the whole" 
     journeys = pictures.timetable(rain)
     for minutes in sweep.shortest_patient..=sweep.longest {
       sand = sweep.swept(original, strokes[..minutes])
-      for stop in Stop.all[1..] {
+      for stop in Stop.all {
         picture = pictures.picture_of(:resting(stop), sand, journeys, last_week)
         expect judge(picture) == :whole
         expect widest_gap(picture.grains) < 200.0

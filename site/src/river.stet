@@ -5,14 +5,14 @@ import ./noise
 
 // `room` is how many grains a stop can hold in the gentlest rains.
 pub table Stop | title: Str       | room: Int {
-  steps        | "Pouring Steps"  | 0
-  footbridge   | "Footbridge"     | 2000
-  mill         | "Water Mill"     | 1400
-  terrace      | "Rice Terrace"   | 2300
-  pool         | "Gorge Pool"     | 1700
+  steps        | "Pouring Steps"  | 1100
+  footbridge   | "Footbridge"     | 1900
+  mill         | "Water Mill"     | 1200
+  terrace      | "Rice Terrace"   | 1800
+  pool         | "Gorge Pool"     | 1500
   sandbar      | "Little Sandbar" | 900
-  ferry        | "Ferry Landing"  | 1500
-  mangroves    | "Mangroves"      | 1800
+  ferry        | "Ferry Landing"  | 1300
+  mangroves    | "Mangroves"      | 1600
   sea          | "Sea"            | 12_800
 }
 
@@ -30,7 +30,9 @@ pub const leg = 10_000
 const gentlest_flow = 10
 const water_for_a_leg = 1200
 
-pub data Journey { leaves: Week, arrives: Week, stop: Stop } where leaves < arrives
+// A grain that lodges in the steps never leaves. Every other journey takes time.
+pub data Journey { leaves: Week, arrives: Week, stop: Stop }
+  where if stop == :steps { leaves == arrives } else { leaves < arrives }
 
 pub type Place = resting(Stop) | traveling
 
@@ -43,9 +45,9 @@ fn destination(spot: Spot, rain: Rain) -> Stop {
 fn room_down_to(last: Stop) -> Int { Stop.all[..Int(last) + 1].sum(stop => stop.room) }
 
 pub fn journey(spot: Spot, rain: Rain) -> Journey {
-  claim result.stop != :steps
-
   stop = destination(spot, rain)
+  if stop == :steps { return Journey { leaves: 0, arrives: 0, stop } }
+
   lifted = spot / 2 + 30 * noise.percentile(:departure, spot)
   soonest = lifted + Int(stop) * water_for_a_leg
   landed = soonest + delay(spot, gentlest_flow * last_week - soonest)
@@ -77,9 +79,9 @@ pub fn Journey.distance(self, week: Week) -> Int {
   Int(@stop) * leg * (week - @leaves) / (@arrives - @leaves)
 }
 
-pub proof fn sand_starts_at_the_steps_and_settles_below(spot: Spot, rain: Rain) {
+pub proof fn sand_starts_at_the_steps_and_ends_at_rest(spot: Spot, rain: Rain) {
   claim journey(spot, rain).place(0) == :resting(:steps)
-  claim journey(spot, rain).place(last_week) is :resting(stop) and stop != :steps
+  claim journey(spot, rain).place(last_week) == :resting(journey(spot, rain).stop)
 }
 
 pub proof fn sand_never_goes_upstream(trip: Journey, earlier: Week, later: Week) {

@@ -5,11 +5,11 @@ fn shares(rain: Rain) -> List<Int> {
 }
 
 test "gentle rains fill every stop, and the sea takes what's left" {
-  expect shares(0) == [0, 2000, 1400, 2300, 1700, 900, 1500, 1800, 1200]
+  expect shares(0) == [1100, 1900, 1200, 1800, 1500, 900, 1300, 1600, 1500]
 }
 
 test "the heaviest rains leave the banks three fifths as much" {
-  expect shares(8) == [0, 1200, 840, 1380, 1020, 540, 900, 1080, 5840]
+  expect shares(8) == [660, 1140, 720, 1080, 900, 540, 780, 960, 6020]
 }
 
 test "a grain waits, travels at an even pace, and settles" {
@@ -21,6 +21,6 @@ test "a grain waits, travels at an even pace, and settles" {
 
 test "heavier rain never makes a grain later for the same stop" (spot: Spot, rain: Rain) {
   (gentle, heavier) = (journey(spot, 0), journey(spot, rain))
-  expect heavier.leaves <= gentle.leaves
+  if gentle.stop != :steps { expect heavier.leaves <= gentle.leaves }
   if heavier.stop == gentle.stop { expect heavier.arrives <= gentle.arrives }
 }

@@ -11,7 +11,7 @@ pub const longest_brief = 8
 pub const shortest_patient = 45
 
 const ring_width = 16.0
-const rings_in_a_stroke = 44
+const rings_in_a_stroke = 46
 
 // Stepping round by the golden angle never brings a brush back to where it has been.
 const golden_turn = 0.381966
@@ -27,7 +27,7 @@ pub fn plan(board: Board) -> List<Stroke> {
 }
 
 fn plan_stroke(board: Board, minute: Int) -> Stroke {
-  center = polar([560.0, 700.0, 420.0][minute % 3], 0.16 + F64(minute) * golden_turn)
+  center = polar([560.0, 740.0, 420.0][minute % 3], 0.16 + F64(minute) * golden_turn)
 
   // The brushes begin softly and grow bolder, and each stroke goes against the one before.
   strength = 0.13 + 0.022 * F64(minute)

@@ -8,9 +8,9 @@ test "the sand starts at the steps, and the rains decide where it ends" {
   slide_to_year(tab, 0)
   expect counts(tab) == [12_800, 0, 0, 0, 0, 0, 0, 0, 0, 0]
   slide_to_year(tab, 60)
-  expect counts(tab) == [0, 1600, 1120, 1840, 1360, 720, 1200, 1440, 3520, 0]
+  expect counts(tab) == [880, 1520, 960, 1440, 1200, 720, 1040, 1280, 3760, 0]
   tab.type("Rains", "8")
-  expect counts(tab) == [0, 1200, 840, 1380, 1020, 540, 900, 1080, 5840, 0]
+  expect counts(tab) == [660, 1140, 720, 1080, 900, 540, 780, 960, 6020, 0]
   expect tab.texts(css(".setting")) == ["Brief, 5 minutes", "Great monsoons", "60 years"]
 }
 
@@ -30,9 +30,9 @@ test "the grains on the line are the travelers, color for color" {
   expect afloat.sorted() == roundel(tab, "Travelers").map(dot => Int(dot.color)).sorted()
 }
 
-test "after one year no traveler has got as far as the footbridge" {
+test "after two years no traveler has got as far as the footbridge" {
   tab = open_tab("/")
-  slide_to_year(tab, 1)
+  slide_to_year(tab, 2)
   afloat = drawn(tab, "#afloat")
   expect afloat.any(dot => dot.at.x > 700)
   expect afloat.all(dot => 360 < dot.at.x < 1340 and 230 < dot.at.y < 570)
