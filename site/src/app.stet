@@ -1,6 +1,7 @@
 import ./circle { Circle }
 import ./sliders { Sliders }
 import ./transit_map { TransitMap }
+import ./viewer { Viewer }
 
 view Page() {
   <main class="dark">
@@ -15,6 +16,7 @@ view Page() {
     <div class="stage">
       <Circle/>
       <TransitMap/>
+      <Viewer/>
     </div>
     <Sliders/>
   </main>

@@ -1,3 +1,6 @@
 section { display: grid; gap: 1rem }
 figcaption { margin-top: 0.4rem; text-align: center }
 h2 { font-size: 1.1rem }
+figure { position: relative }
+p { color: var(--mist); font-size: 0.78rem; line-height: 1.35; text-wrap: balance }
+#swept { opacity: 0.5 }

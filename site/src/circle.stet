@@ -1,7 +1,8 @@
 // The mandala before and after the brushes.
 import ./dots
+import ./looking
 import ./mandala { Spot, grain_count }
-import ./sand { Disc, Sand }
+import ./sand { Disc, Overlay, Sand }
 import ./scene
 
 pub view Circle() {
@@ -14,11 +15,19 @@ pub view Circle() {
       </Disc>
       <figcaption><h2>"As it was laid"</h2></figcaption>
     </figure>
-    <figure id="swept">
-      <Disc label="The sand as the brushes left it">
-        <Sand dots={dots.as_swept(scene.original, scene.sand, @every_spot)}/>
-      </Disc>
-      <figcaption><h2>"As it was swept"</h2></figcaption>
+    <figure>
+      <div id="swept">
+        <Disc label="The sand as the brushes left it">
+          <Sand dots={dots.as_swept(scene.original, scene.sand, @every_spot)}/>
+        </Disc>
+      </div>
+      <Overlay id="scoop">
+        <Sand dots={dots.as_swept(scene.original, scene.sand, looking.picture.spots)}/>
+      </Overlay>
+      <figcaption>
+        <h2>"As it was swept"</h2>
+        <p>"It's scooped up clockwise. The bright grains are those in the large picture."</p>
+      </figcaption>
     </figure>
   </section>
 }

@@ -10,8 +10,9 @@ const slices = 12
 const bands = 3
 const patch_count = slices * bands
 
-// With fewer grains than this, there's no telling what a picture is of.
-const fewest_to_judge = 250
+// It takes some grains to show a shape, and more to tell a true gap from one that's left by chance.
+const fewest_to_judge = 150
+const fewest_to_trust_a_gap = 500
 
 // A grain this many turns outside a wedge still reads as part of its torn edge.
 const torn_edge = 0.04
@@ -22,7 +23,8 @@ pub fn judge(picture: Picture) -> Likeness {
   if picture.grains.is_empty() { return :empty }
   if picture.grains.size < fewest_to_judge { return :sparse }
   if patches_reached(picture.grains) == patch_count { return :whole }
-  if is_wedge(picture) { :wedge } else { :ribbons }
+  if is_wedge(picture) { return :wedge }
+  if picture.grains.size < fewest_to_trust_a_gap { :sparse } else { :ribbons }
 }
 
 // How thickly the grains lie in the part of the circle that they reach. The original's is 1.

@@ -3,14 +3,11 @@ import ./pattern { Color }
 
 // The drawing reaches this far from its center, which leaves a margin round the sand.
 pub const disc_radius = 1050
+const disc_box = "{-disc_radius} {-disc_radius} {2 * disc_radius} {2 * disc_radius}"
 
 // A round slate to draw sand on.
 pub view Disc(label: Str, children: view()) {
-  <svg
-    viewBox="{-disc_radius} {-disc_radius} {2 * disc_radius} {2 * disc_radius}"
-    role="img"
-    aria-label={label}
-  >
+  <svg viewBox={disc_box} role="img" aria-label={label}>
     <circle r={disc_radius - 5}/>
     children()
   </svg>
@@ -22,4 +19,18 @@ pub view Sand(dots: List<Dot>, width: Int = grain_width) {
       <path class="{color.name}" d={path(dots, color)}/>
     }
   </g>
+}
+
+// A clear sheet to lay over a Disc.
+pub view Overlay(children: view(), ...svg) {
+  <svg class="overlay" viewBox={disc_box} aria-hidden="true" ...>children()</svg>
+}
+
+// Scattered grains as half-closed eyes would see them. Grains that touch have no need of it.
+pub view Glow(dots: List<Dot>, width: Int) {
+  if width > grain_width {
+    <Overlay class="glow" opacity={min(F64(width - grain_width) / 20.0, 0.9)}>
+      <Sand dots={dots} width={width}/>
+    </Overlay>
+  }
 }

@@ -44,3 +44,11 @@ polyline { fill: none; stroke-linejoin: round }
 .travelers .roundel { outline: 0.3cqw dashed var(--ripple) }
 .name { color: var(--ivory); font-weight: 600 }
 .count { color: var(--mist); font-weight: 400; font-variant-numeric: tabular-nums }
+
+.station:hover .roundel { outline-color: var(--saffron) }
+.station[aria-pressed="true"] .name { color: var(--saffron) }
+
+.station[aria-pressed="true"] .roundel {
+  outline-color: var(--saffron);
+  box-shadow: 0 0 0 1.4cqw #f5b33140;
+}

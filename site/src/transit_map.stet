@@ -1,6 +1,7 @@
 // The river, with each place's picture in its roundel.
 import ./dots
 import ./geometry { Point }
+import ./looking
 import ./pictures { Picture }
 import ./river { Place }
 import ./route { Line, map_height, map_width }
@@ -48,6 +49,8 @@ view Station(picture: Picture) {
     style.left="{100.0 * F64(@at.x) / F64(map_width)}%"
     style.top="{100.0 * F64(@at.y) / F64(map_height)}%"
     aria-label={@title}
+    aria-pressed={looking.place == picture.place}
+    on.click={looking.visit(picture.place)}
   >
     <span class="roundel">
       <Disc label="A small picture of {words.grains(picture.grains.size)}">

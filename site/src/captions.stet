@@ -1,0 +1,33 @@
+// The caption under a picture, which is chosen by what the picture really shows.
+import ./likeness { Likeness }
+import ./mandala { grain_count }
+import ./pictures { Picture, Timetable }
+import ./words
+
+pub type Sight = poured_heap | travelers | still_water | settled(Likeness)
+
+pub fn sight(picture: Picture, journeys: Timetable) -> Sight {
+  match picture.place {
+    :traveling => if picture.grains.is_empty() { :still_water } else { :travelers }
+    :resting(:steps) if picture.spots.any(spot => journeys[spot].stop != :steps) => :poured_heap
+    :resting(_) => :settled(likeness.judge(picture))
+  }
+}
+
+pub table caption(seen: Sight) -> Str {
+  :poured_heap       => "The sand lies where it was poured. The river lifts it a scoop at a time, and will leave only what has lodged between the stones."
+  :travelers         => "These grains are between stops. Most ride the current, and a few creep along the bed for decades. The whole isn't complete without them."
+  :still_water       => "Nothing is afloat just now. Every grain is resting at a stop."
+  :settled(:empty)   => "No sand has settled here yet. The river is in no hurry."
+  :settled(:sparse)  => "Grains are still arriving, and it's too soon to say what they'll show."
+  :settled(:wedge)   => "Only a torn wedge. Grains that lay side by side were scooped up together, so they set out together and settled together."
+  :settled(:ribbons) => "Each stroke stretches the sand into ribbons and folds them over. One scoop now cuts across many of them, but there are still gaps."
+  :settled(:whole)   => "The whole mandala, faintly. The brushes have parted the grains from their neighbors, so any one scoop holds a little of everywhere."
+}
+
+pub fn share(count: Int) -> Text {
+  if count == grain_count { return "All {words.grains(count)}" }
+  "{count.with_commas()} of {words.grains(grain_count)}"
+}
+
+expect share(12_800) == "All 12,800 grains" and share(1) == "1 of 12,800 grains"

@@ -1,0 +1,65 @@
+import test_tabs { BrowserTab, css, open_tab }
+import ./geometry { origin }
+import ./reading { counts, drawn, roundel, slide_to_year }
+
+with test_tabs
+
+fn says(tab: BrowserTab, text: Str) -> Bool { tab.has_text(css(".caption"), text) }
+
+test "touching a place shows its own grains, name and count" {
+  tab = open_tab("/")
+  for at, title in tab.texts(css(".station .name")) {
+    tab.click(title)
+    expect tab.texts(css("#viewer h2")) == [title]
+    expect tab.texts(css(".station[aria-pressed=true] .name")) == [title]
+    expect tab.texts(css(".share")) == ["{counts(tab)[at].with_commas()} of 12,800 grains"]
+    expect drawn(tab, "#picture") == roundel(tab, title)
+  }
+}
+
+test "sweeping turns the footbridge's wedge into ribbons, and then into the whole" {
+  tab = open_tab("/")
+  slide_to_year(tab, 60)
+  expect says(tab, "Only a torn wedge.")
+  expect not drawn(tab, "#picture").any(dot => dot.at.x < -300 and dot.at.y > 0)
+
+  tab.type("Sweeping", "22")
+  expect says(tab, "ribbons")
+
+  tab.type("Sweeping", "60")
+  expect says(tab, "The whole mandala, faintly.")
+  picture = drawn(tab, "#picture")
+  expect picture.size == 1520
+  for quarter in [0.0, 0.25, 0.5, 0.75] {
+    expect 320 < picture.count(dot => quarter <= origin.turns_to(dot.at) < quarter + 0.25) < 440
+  }
+}
+
+test "the swept circle lights the scoop that the picture's grains came from" {
+  tab = open_tab("/")
+  slide_to_year(tab, 60)
+  tab.type("Sweeping", "60")
+
+  // In steady rains, the footbridge gets the sand from 880 to 2,400 in the pour.
+  scoop = drawn(tab, "#scoop")
+  expect scoop.all(dot => 0.05 < origin.turns_to(dot.at) < 0.21)
+  expect scoop.map(dot => Int(dot.color)).sorted()
+    == drawn(tab, "#picture").map(dot => Int(dot.color)).sorted()
+}
+
+test "the captions fit the very start and the very end" {
+  tab = open_tab("/")
+  slide_to_year(tab, 0)
+  expect says(tab, "No sand has settled here yet.") and drawn(tab, "#picture").is_empty()
+  slide_to_year(tab, 3)
+  expect says(tab, "Grains are still arriving")
+  tab.click("Pouring Steps")
+  expect says(tab, "The sand lies where it was poured.")
+  tab.click("Travelers")
+  expect says(tab, "These grains are between stops.")
+
+  slide_to_year(tab, 60)
+  expect says(tab, "Nothing is afloat")
+  tab.click("Pouring Steps")
+  expect says(tab, "Only a torn wedge.")
+}
