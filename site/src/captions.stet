@@ -2,6 +2,7 @@
 import ./likeness { Likeness }
 import ./mandala { grain_count }
 import ./pictures { Picture, Timetable }
+import ./river { Place }
 import ./words
 
 pub type Sight = poured_heap | travelers | still_water | settled(Likeness)
@@ -23,6 +24,23 @@ pub table caption(seen: Sight) -> Str {
   :settled(:wedge)   => "Only a torn wedge. Grains that lay side by side were scooped up together, so they set out together and settled together."
   :settled(:ribbons) => "Each stroke stretches the sand into ribbons and folds them over. One scoop now cuts across many of them, but there are still gaps."
   :settled(:whole)   => "The whole mandala, faintly. The brushes have parted the grains from their neighbors, so any one scoop holds a little of everywhere."
+}
+
+pub table Suggestion | label: Str {
+  wait               | "Let the years pass"
+  sweep_on           | "Keep sweeping"
+  sweep_briefly      | "Try a brief sweep"
+  visit_footbridge   | "Visit the footbridge"
+  visit_sandbar      | "Visit the smallest stop"
+}
+
+// What's worth trying next. Taken one after another, these make a tour of the idea.
+pub table suggestion(seen: Sight, place: Place, is_fully_swept: Bool) -> Suggestion {
+  :settled(:wedge) or :settled(:ribbons) | _                  | false => :sweep_on
+  :settled(:whole)                       | :resting(:sandbar) | _     => :sweep_briefly
+  :settled(:whole)                       | _                  | _     => :visit_sandbar
+  :still_water                           | _                  | _     => :visit_footbridge
+  _                                      | _                  | _     => :wait
 }
 
 pub fn share(count: Int) -> Text {

@@ -4,7 +4,7 @@ section {
   bottom: 0;
   z-index: 1;
   display: grid;
-  grid-template-columns: 1fr 0.8fr 1.3fr;
+  grid-template-columns: 1fr 0.8fr 1.3fr auto;
   gap: 0.4rem clamp(1.2rem, 3vw, 3rem);
   align-items: center;
   padding: 0.8rem var(--margin);
@@ -16,3 +16,4 @@ section {
 label { display: flex; gap: 0.45rem; align-items: center; color: var(--ivory); font-weight: 500 }
 .setting { color: var(--saffron); text-align: end; white-space: nowrap; font-variant-numeric: tabular-nums }
 input { grid-column: 1 / -1; width: 100%; min-width: 0; height: 1.75rem; margin: 0; cursor: pointer }
+.play { width: 6.5rem; height: 2.75rem; border-radius: 2rem }

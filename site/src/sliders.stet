@@ -4,8 +4,6 @@ import ./scene
 import ./sweep
 import ./words
 
-const weeks_in_a_season = 13
-
 pub view Sliders() {
   <section aria-label="Sliders">
     <div class="slider">
@@ -42,11 +40,20 @@ pub view Sliders() {
         type="range"
         min="0"
         max={river.last_week}
-        step={weeks_in_a_season}
+        step={scene.weeks_in_a_season}
         aria-valuetext={words.time(scene.week)}
         value={scene.week}
         on.input={scene.go_to(value)}
       />
     </div>
+    <button class="play" on.click={if scene.play.running { scene.pause() } else { scene.play() }}>
+      if scene.play.running {
+        <Icon name={icons.pause}/>"Pause"
+      } else if scene.week == river.last_week {
+        <Icon name={icons.rotate_ccw}/>"Replay"
+      } else {
+        <Icon name={icons.play}/>"Play"
+      }
+    </button>
   </section>
 }

@@ -5,3 +5,5 @@ h2 { font-size: 1.7rem }
 
 /* There's room for the longest caption, so that nothing jumps when it changes. */
 .caption { min-height: 3lh; font: italic 1.08rem / 1.4 var(--font-heading); text-wrap: balance }
+
+.row { justify-content: center }

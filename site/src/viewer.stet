@@ -3,12 +3,15 @@ import ./captions
 import ./dots
 import ./looking
 import ./sand { Disc, Glow, Sand }
+import ./scene
+import ./sweep
 import ./words
 
 pub view Viewer() {
   live grains = looking.picture.grains
   live title = "{words.title(looking.place)}"
   live at_home = dots.at_home(@grains)
+  live next = captions.suggestion(looking.sight, looking.place, scene.minutes == sweep.longest)
   live filling = dots.filling_width(@grains)
 
   <section id="viewer" aria-label="The picture">
@@ -25,5 +28,18 @@ pub view Viewer() {
       <Glow dots={@at_home} width={@filling}/>
     </div>
     <p class="caption" role="status">{captions.caption(looking.sight)}</p>
+    <div class="row">
+      <button class="primary" on.click={take_up(@next)}>{@next.label}</button>
+    </div>
   </section>
+}
+
+fn take_up(suggestion: captions.Suggestion) {
+  match suggestion {
+    :wait => scene.play()
+    :sweep_on => scene.sweep_on()
+    :sweep_briefly => scene.sweep_for(scene.brief_sweep)
+    :visit_footbridge => looking.visit(:resting(:footbridge))
+    :visit_sandbar => looking.visit(:resting(:sandbar))
+  }
 }

@@ -1,4 +1,4 @@
-import test_tabs { BrowserTab, css, open_tab }
+import test_tabs { BrowserTab, css, open_tab, wait }
 import ./geometry { origin }
 import ./reading { counts, drawn, roundel, slide_to_year }
 
@@ -61,5 +61,28 @@ test "the captions fit the very start and the very end" {
   slide_to_year(tab, 60)
   expect says(tab, "Nothing is afloat")
   tab.click("Pouring Steps")
+  expect says(tab, "Only a torn wedge.")
+}
+
+test "the suggestions lead from the wedge to the whole at the smallest stop, and back" {
+  tab = open_tab("/")
+  tab.click("Keep sweeping")
+  wait(7s)
+  expect tab.value("Sweeping") == "60"
+  tab.click("Visit the smallest stop")
+  expect tab.texts(css("#viewer h2")) == ["Little Sandbar"] and says(tab, "The whole mandala")
+  expect counts(tab).min() == drawn(tab, "#picture").size
+  tab.click("Try a brief sweep")
+  expect tab.value("Sweeping") == "5" and not says(tab, "The whole mandala")
+}
+
+test "where there's nothing to see, the suggestions lead on to something" {
+  tab = open_tab("/")
+  tab.set_frame_rate(4)
+  slide_to_year(tab, 0)
+  tab.click("Travelers")
+  tab.click("Visit the footbridge")
+  tab.click("Let the years pass")
+  wait(5s)
   expect says(tab, "Only a torn wedge.")
 }

@@ -1,0 +1,63 @@
+import test_tabs { open_tab, wait }
+import ./reading { counts, drawn, number, slide_to_year }
+
+with test_tabs
+
+test "two years pass each second until it's paused, just as the slider would show them" {
+  tab = open_tab("/")
+  tab.set_frame_rate(4)
+  tab.click("Play")
+  wait(2300ms)
+  tab.click("Pause")
+  wait(2s)
+  expect tab.is_visible("28 years")
+
+  (played, notch) = (drawn(tab, "#afloat"), tab.value("Years"))
+  slide_to_year(tab, 60)
+  tab.type("Years", notch)
+  expect drawn(tab, "#afloat") == played
+}
+
+test "playing stops at the end, and replays from the pouring" {
+  tab = open_tab("/")
+  tab.set_frame_rate(4)
+  slide_to_year(tab, 59)
+  tab.click("Play")
+  wait(2s)
+  expect tab.is_visible("60 years")
+  tab.click("Replay")
+  expect counts(tab)[0] == 12_800 and tab.is_visible("Pause")
+}
+
+test "a hand on a slider stops the page from moving that one, and only that one" {
+  tab = open_tab("/")
+  tab.set_frame_rate(4)
+  tab.click("Play")
+  tab.click("Keep sweeping")
+  tab.click("Keep sweeping")
+  wait(1s)
+  expect tab.value("Sweeping") == "15"
+
+  tab.type("Sweeping", "2")
+  tab.type("Rains", "0")
+  wait(1s)
+  expect tab.value("Sweeping") == "2" and number(tab.value("Years")) > 27 * 52
+
+  slide_to_year(tab, 10)
+  wait(1s)
+  expect tab.is_visible("10 years") and tab.is_visible("Play")
+}
+
+test "the years wait while the tab is hidden" {
+  tab = open_tab("/")
+  tab.set_frame_rate(4)
+  tab.click("Play")
+  wait(300ms)
+  tab.hide()
+  wait(1m)
+  tab.show()
+  wait(300ms)
+
+  // That's 0.6 seconds in view, and a quarter of a second at most for the gap.
+  expect tab.is_visible("25 years") and tab.is_visible("Pause")
+}
