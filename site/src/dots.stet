@@ -8,33 +8,29 @@ import ./pattern { Color }
 // At this width, the grains of the whole mandala just touch.
 pub const grain_width = 17
 
-pub data Dot { at: Point, color: Color }
+pub type Dots { paths: List<Text> } where paths.size == Color.all.size
+
+pub fn Dots.new() -> Dots { Dots { paths: List.filled(Color.all.size, "") } }
+
+pub fn Dots.add(edit self, at: Point, color: Color) { @paths[Int(color)].add("M{at.x} {at.y}h0") }
+
+pub fn Dots.path(self, color: Color) -> Str { @paths[Int(color)] }
 
 // Grains drawn back in the places that they first held.
-pub fn at_home(grains: [Grain]) -> List<Dot> {
-  claim result.size == grains.size
-  claim every i, grain in grains {
-    result[i].at == grain.home and result[i].color == grain.color
-  }
-
-  grains.map(grain => Dot { at: grain.home, color: grain.color })
+pub fn at_home(grains: [Grain]) -> Dots {
+  var dots = Dots()
+  for grain in grains { dots.add(grain.home, grain.color) }
+  dots
 }
 
 // Grains drawn where the brushes left them.
-pub fn as_swept(original: Board, sand: Board, spots: [Spot]) -> List<Dot> {
-  spots.map(spot => Dot { at: original[spot].home, color: sand[spot].color })
+pub fn as_swept(original: Board, sand: Board, spots: [Spot]) -> Dots {
+  var dots = Dots()
+  for spot in spots { dots.add(original[spot].home, sand[spot].color) }
+  dots
 }
 
 // The width at which scattered grains would nearly fill the gaps between them.
 pub fn filling_width(grains: [Grain]) -> Int {
   (F64(grain_width) / max(likeness.density(grains), 0.04).pow(0.4)).round().to_int_clamped()
-}
-
-pub fn path(dots: [Dot], color: Color) -> Text {
-  var text = ""
-  for dot in dots {
-    if dot.color == color { text.add("M{dot.at.x} {dot.at.y}h0") }
-  }
-
-  text
 }

@@ -39,10 +39,14 @@ fn patches_reached(grains: [Grain]) -> Int {
   tally.count(found => found > 0 and 5 * found * patch_count >= grains.size)
 }
 
+// This runs for each grain in each frame, so it works out no angle. A quarter is cut at 30 and 60
+// degrees, where the square of one coordinate is three times the square of the other.
 fn patch_of(home: Point) -> Int {
-  slice = (origin.turns_to(home) * F64(slices)).to_int_clamped(0, slices - 1)
-  band = (home.x * home.x + home.y * home.y) * bands / (radius * radius)
-  band * slices + slice
+  (x_squared, y_squared) = (home.x * home.x, home.y * home.y)
+  band = (x_squared + y_squared) * bands / (radius * radius)
+  quarter = 2 * Int(home.x < 0) + Int(home.y < 0)
+  third = Int(3 * x_squared > y_squared) + Int(x_squared > 3 * y_squared)
+  band * slices + quarter * 3 + third
 }
 
 // Whether three grains in four were laid in the very wedge that they were scooped from.

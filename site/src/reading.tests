@@ -1,8 +1,9 @@
 // Helpers that read drawings back from the page.
 import test_tabs { BrowserTab, css }
-import ./dots { Dot }
 import ./geometry { Point }
 import ./pattern { Color }
+
+pub data Dot { at: Point, color: Color }
 
 // The dots that are drawn inside the element that `selector` finds, from top to bottom.
 pub fn drawn(tab: BrowserTab, selector: Str) -> List<Dot> {

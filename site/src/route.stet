@@ -1,5 +1,5 @@
 // The imagined route, drawn as a transit line: level, upright or at 45 degrees, with round corners.
-import ./dots { Dot }
+import ./dots { Dots }
 import ./geometry { Point, rounded }
 import ./mandala { Spot }
 import ./noise
@@ -88,18 +88,11 @@ pub fn Line.position(self, spot: Spot, distance: Int, rain: Rain) -> Point {
   rounded(marker.x + lane * marker.bank_x, marker.y + lane * marker.bank_y)
 }
 
-pub fn Line.afloat(
-  self,
-  travelers: Picture,
-  journeys: Timetable,
-  rain: Rain,
-  week: Week,
-) -> List<Dot> {
-  List.filled_by(travelers.spots.size, i => {
-    spot = travelers.spots[i]
-    Dot {
-      at: @position(spot, journeys[spot].distance(week), rain),
-      color: travelers.grains[i].color,
-    }
-  })
+pub fn Line.afloat(self, travelers: Picture, journeys: Timetable, rain: Rain, week: Week) -> Dots {
+  var floating = Dots()
+  for i, spot in travelers.spots {
+    floating.add(@position(spot, journeys[spot].distance(week), rain), travelers.grains[i].color)
+  }
+
+  floating
 }

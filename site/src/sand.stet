@@ -1,4 +1,4 @@
-import ./dots { Dot, grain_width, path }
+import ./dots { Dots, grain_width }
 import ./pattern { Color }
 
 // The drawing reaches this far from its center, which leaves a margin round the sand.
@@ -13,10 +13,10 @@ pub view Disc(label: Str, children: view()) {
   </svg>
 }
 
-pub view Sand(dots: List<Dot>, width: Int = grain_width) {
+pub view Sand(dots: Dots, width: Int = grain_width) {
   <g stroke-width={width} stroke-linecap="round" fill="none">
     for color in Color.all {
-      <path class="{color.name}" d={path(dots, color)}/>
+      <path class="{color.name}" d={dots.path(color)}/>
     }
   </g>
 }
@@ -27,7 +27,7 @@ pub view Overlay(children: view(), ...svg) {
 }
 
 // Scattered grains as half-closed eyes would see them. Grains that touch have no need of it.
-pub view Glow(dots: List<Dot>, width: Int) {
+pub view Glow(dots: Dots, width: Int) {
   if width > grain_width {
     <Overlay class="glow" opacity={min(F64(width - grain_width) / 20.0, 0.9)}>
       <Sand dots={dots} width={width}/>
