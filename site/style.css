@@ -13,11 +13,15 @@
   --mist: #a3adbd;
   --water: #1b4257;
   --ripple: #6fb0cc;
-  --lapis: #4272e0;
-  --madder: #dc4638;
-  --jade: #2cb592;
-  --saffron: #f5b331;
-  --chalk: #f6f0e2;
+  --wine: #ad2b3c;
+  --madder: #e2493a;
+  --lapis: #3560d6;
+  --sky: #6698f2;
+  --jade: #1c9f80;
+  --mint: #62d6ae;
+  --amber: #ee8a26;
+  --saffron: #fbc23c;
+  --chalk: #f1e9d6;
 }
 
 body { background: var(--night) }

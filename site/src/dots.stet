@@ -32,5 +32,5 @@ pub fn as_swept(original: Board, sand: Board, spots: [Spot]) -> Dots {
 
 // The width at which scattered grains would nearly fill the gaps between them.
 pub fn filling_width(grains: [Grain]) -> Int {
-  (F64(grain_width) / max(likeness.density(grains), 0.04).pow(0.4)).round().to_int_clamped()
+  (F64(grain_width) / max(likeness.density(grains), 0.05).sqrt()).round().to_int_clamped()
 }

@@ -8,7 +8,7 @@ test "each color is used generously, and alike in all eight folds" {
   grains = lay()
   for color in Color.all {
     used = grains.count(grain => grain.color == color)
-    expect used > 1200 and used % 8 == 0
+    expect used > 500 and used % 8 == 0
   }
 }
 

@@ -5,14 +5,14 @@ import ./noise
 
 // `room` is how many grains a stop can hold in the gentlest rains.
 pub table Stop | title: Str       | room: Int {
-  steps        | "Pouring Steps"  | 1100
+  steps        | "Pouring Steps"  | 1300
   footbridge   | "Footbridge"     | 1900
-  mill         | "Water Mill"     | 1200
+  mill         | "Water Mill"     | 1400
   terrace      | "Rice Terrace"   | 1800
   pool         | "Gorge Pool"     | 1500
-  sandbar      | "Little Sandbar" | 900
+  sandbar      | "Little Sandbar" | 1000
   ferry        | "Ferry Landing"  | 1300
-  mangroves    | "Mangroves"      | 1600
+  mangroves    | "Mangroves"      | 1400
   sea          | "Sea"            | 12_800
 }
 
@@ -39,7 +39,7 @@ pub type Place = resting(Stop) | traveling
 // Each stop fills in its turn, and the rest of the sand goes by. Heavier rains scour the banks,
 // which leaves less room.
 fn destination(spot: Spot, rain: Rain) -> Stop {
-  Stop.all.first_where(stop => 20 * spot < room_down_to(stop) * (20 - rain)) else :sea
+  Stop.all.first_where(stop => 100 * spot < room_down_to(stop) * (100 - 3 * rain)) else :sea
 }
 
 fn room_down_to(last: Stop) -> Int { Stop.all[..Int(last) + 1].sum(stop => stop.room) }

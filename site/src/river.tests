@@ -5,11 +5,11 @@ fn shares(rain: Rain) -> List<Int> {
 }
 
 test "gentle rains fill every stop, and the sea takes what's left" {
-  expect shares(0) == [1100, 1900, 1200, 1800, 1500, 900, 1300, 1600, 1500]
+  expect shares(0) == [1300, 1900, 1400, 1800, 1500, 1000, 1300, 1400, 1200]
 }
 
-test "the heaviest rains leave the banks three fifths as much" {
-  expect shares(8) == [660, 1140, 720, 1080, 900, 540, 780, 960, 6020]
+test "the heaviest rains leave the banks 76% as much" {
+  expect shares(8) == [988, 1444, 1064, 1368, 1140, 760, 988, 1064, 3984]
 }
 
 test "a grain waits, travels at an even pace, and settles" {

@@ -2,11 +2,15 @@
 svg { display: block; width: 100%; will-change: transform }
 circle { fill: var(--slate); stroke: var(--hairline); vector-effect: non-scaling-stroke }
 .overlay { position: absolute; inset: 0; pointer-events: none }
-.glow { filter: blur(0.4rem); mix-blend-mode: lighten }
+.glow { filter: blur(0.25rem); mix-blend-mode: lighten; clip-path: circle(48.5%) }
 path { pointer-events: none }
 
-.lapis { stroke: var(--lapis) }
+.wine { stroke: var(--wine) }
 .madder { stroke: var(--madder) }
+.lapis { stroke: var(--lapis) }
+.sky { stroke: var(--sky) }
 .jade { stroke: var(--jade) }
+.mint { stroke: var(--mint) }
+.amber { stroke: var(--amber) }
 .saffron { stroke: var(--saffron) }
 .chalk { stroke: var(--chalk) }

@@ -29,8 +29,9 @@ pub view Overlay(children: view(), ...svg) {
 // Scattered grains as half-closed eyes would see them. Grains that touch have no need of it.
 pub view Glow(dots: Dots, width: Int) {
   if width > grain_width {
-    <Overlay class="glow" opacity={min(F64(width - grain_width) / 20.0, 0.9)}>
-      <Sand dots={dots} width={width}/>
+    <Overlay class="glow" opacity={min(F64(width - grain_width) / 55.0, 0.38)}>
+      // Small dots over large ones leave each point about the color of its nearest grain.
+      for scale in [5, 3, 2] { <Sand dots={dots} width={width * scale / 2}/> }
     </Overlay>
   }
 }

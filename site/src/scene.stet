@@ -6,7 +6,7 @@ import ./river { Rain, Week, last_week, weeks_in_a_year }
 import ./sweep { Minutes }
 
 pub const weeks_in_a_season = 13
-pub const brief_sweep = 5
+pub const brief_sweep = 3
 const weeks_in_a_second = 104.0
 const time_for_a_stroke = 110ms
 

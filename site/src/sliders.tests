@@ -36,7 +36,7 @@ test "a hand on a slider stops the page from moving that one, and only that one"
   tab.click("Keep sweeping")
   tab.click("Keep sweeping")
   wait(1s)
-  expect tab.value("Sweeping") == "15"
+  expect tab.value("Sweeping") == "13"
 
   tab.type("Sweeping", "2")
   tab.type("Rains", "0")

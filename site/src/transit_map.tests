@@ -8,10 +8,10 @@ test "the sand starts at the steps, and the rains decide where it ends" {
   slide_to_year(tab, 0)
   expect counts(tab) == [12_800, 0, 0, 0, 0, 0, 0, 0, 0, 0]
   slide_to_year(tab, 60)
-  expect counts(tab) == [880, 1520, 960, 1440, 1200, 720, 1040, 1280, 3760, 0]
+  expect counts(tab) == [1144, 1672, 1232, 1584, 1320, 880, 1144, 1232, 2592, 0]
   tab.type("Rains", "8")
-  expect counts(tab) == [660, 1140, 720, 1080, 900, 540, 780, 960, 6020, 0]
-  expect tab.texts(css(".setting")) == ["Brief, 5 minutes", "Great monsoons", "60 years"]
+  expect counts(tab) == [988, 1444, 1064, 1368, 1140, 760, 988, 1064, 3984, 0]
+  expect tab.texts(css(".setting")) == ["Brief, 3 minutes", "Great monsoons", "60 years"]
 }
 
 test "the roundels hold what their counts say, and add up to the original" {
@@ -45,7 +45,7 @@ test "sliding back in time finds every grain where it was" {
 
   slide_to_year(tab, 40)
   expect drawn(tab, "#afloat") != before.0
-  for (slider, away, back) in [("Rains", "8", "4"), ("Sweeping", "50", "5")] {
+  for (slider, away, back) in [("Rains", "8", "4"), ("Sweeping", "50", "3")] {
     tab.type(slider, away)
     tab.type(slider, back)
   }

@@ -7,3 +7,4 @@ h2 { font-size: 1.7rem }
 .caption { min-height: 3lh; font: italic 1.08rem / 1.4 var(--font-heading); text-wrap: balance }
 
 .row { justify-content: center }
+.guides { fill: none; stroke: var(--hairline); stroke-width: 4; opacity: 0.7 }

@@ -22,7 +22,8 @@ pub view Viewer() {
     <div class="plate">
       <div id="picture">
         <Disc label="{@title}: its grains, drawn where they first lay">
-          <Sand dots={@at_home} width={(4 * dots.grain_width + @filling) / 5}/>
+          <GuideLines/>
+          <Sand dots={@at_home} width={(7 * dots.grain_width + @filling) / 8}/>
         </Disc>
       </div>
       <Glow dots={@at_home} width={@filling}/>
@@ -32,6 +33,14 @@ pub view Viewer() {
       <button class="primary" on.click={take_up(@next)}>{@next.label}</button>
     </div>
   </section>
+}
+
+// The lines that were ruled on the board before any sand was laid.
+view GuideLines() {
+  <g class="guides">
+    for radius in [219, 687, 937] { <circle r={radius}/> }
+    for degrees in [0, 45, 90, 135] { <line y1="-937" y2="937" transform="rotate({degrees})"/> }
+  </g>
 }
 
 fn take_up(suggestion: captions.Suggestion) {

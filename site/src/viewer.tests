@@ -29,9 +29,9 @@ test "sweeping turns the footbridge's wedge into ribbons, and then into the whol
   tab.type("Sweeping", "60")
   expect says(tab, "The whole mandala, faintly.")
   picture = drawn(tab, "#picture")
-  expect picture.size == 1520
+  expect picture.size == 1672
   for quarter in [0.0, 0.25, 0.5, 0.75] {
-    expect 320 < picture.count(dot => quarter <= origin.turns_to(dot.at) < quarter + 0.25) < 440
+    expect 358 < picture.count(dot => quarter <= origin.turns_to(dot.at) < quarter + 0.25) < 478
   }
 }
 
@@ -40,9 +40,9 @@ test "the swept circle lights the scoop that the picture's grains came from" {
   slide_to_year(tab, 60)
   tab.type("Sweeping", "60")
 
-  // In steady rains, the footbridge gets the sand from 880 to 2,400 in the pour.
+  // In steady rains, the footbridge gets the sand from 1,144 to 2,816 in the pour.
   scoop = drawn(tab, "#scoop")
-  expect scoop.all(dot => 0.05 < origin.turns_to(dot.at) < 0.21)
+  expect scoop.all(dot => 0.07 < origin.turns_to(dot.at) < 0.24)
   expect scoop.map(dot => Int(dot.color)).sorted()
     == drawn(tab, "#picture").map(dot => Int(dot.color)).sorted()
 }
@@ -73,7 +73,7 @@ test "the suggestions lead from the wedge to the whole at the smallest stop, and
   expect tab.texts(css("#viewer h2")) == ["Little Sandbar"] and says(tab, "The whole mandala")
   expect counts(tab).min() == drawn(tab, "#picture").size
   tab.click("Try a brief sweep")
-  expect tab.value("Sweeping") == "5" and not says(tab, "The whole mandala")
+  expect tab.value("Sweeping") == "3" and not says(tab, "The whole mandala")
 }
 
 test "where there's nothing to see, the suggestions lead on to something" {
