@@ -5,7 +5,13 @@ import ./pictures { Picture, Timetable }
 import ./river { Place }
 import ./words
 
-pub type Sight = poured_heap | travelers | still_water | settled(Likeness)
+pub type Sight =
+  | poured_heap
+  | travelers
+  | still_water
+  | settled(Likeness)
+  | growing_stack
+  | full_stack
 
 pub fn sight(picture: Picture, journeys: Timetable) -> Sight {
   match picture.place {
@@ -24,6 +30,8 @@ pub table caption(seen: Sight) -> Str {
   :settled(:wedge)   => "Only a torn wedge. Grains that lay side by side were scooped up together, so they set out together and settled together."
   :settled(:ribbons) => "Each stroke stretches the sand into ribbons and folds them over. One scoop now cuts across many of them, but there are still gaps."
   :settled(:whole)   => "The whole mandala, faintly. The brushes have parted the grains from their neighbors, so any one scoop holds a little of everywhere."
+  :growing_stack     => "One picture is laid over another. No two have a grain in the same place, so each fills gaps that the others left."
+  :full_stack        => "Every grain is somewhere. With the travelers, the pictures make the original exactly. Move any slider, and this one won't change."
 }
 
 pub table Suggestion | label: Str {
@@ -41,6 +49,12 @@ pub table suggestion(seen: Sight, place: Place, is_fully_swept: Bool) -> Suggest
   :settled(:whole)                       | _                  | _     => :visit_sandbar
   :still_water                           | _                  | _     => :visit_footbridge
   _                                      | _                  | _     => :wait
+}
+
+pub fn heading(shown: [Place]) -> Text {
+  if shown == pictures.places { return "All Together" }
+  top = shown.last() else panic("a picture is always shown")
+  if shown.size == 1 { words.title(top) } else { "+ {words.title(top)}" }
 }
 
 pub fn share(count: Int) -> Text {

@@ -22,7 +22,7 @@ pub view Circle() {
         </Disc>
       </div>
       <Overlay id="scoop">
-        <Sand dots={dots.as_swept(scene.original, scene.sand, looking.picture.spots)}/>
+        <Sand dots={dots.as_swept(scene.original, scene.sand, looking.spots)}/>
       </Overlay>
       <figcaption>
         <h2>"As it was swept"</h2>

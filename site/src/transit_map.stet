@@ -49,7 +49,7 @@ view Station(picture: Picture) {
     style.left="{100.0 * F64(@at.x) / F64(map_width)}%"
     style.top="{100.0 * F64(@at.y) / F64(map_height)}%"
     aria-label={@title}
-    aria-pressed={looking.place == picture.place}
+    aria-pressed={looking.shown_places.has(picture.place)}
     on.click={looking.visit(picture.place)}
   >
     <span class="roundel">

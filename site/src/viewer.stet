@@ -1,23 +1,22 @@
 // The chosen picture, drawn large.
+import icons { Icon }
 import ./captions
 import ./dots
 import ./looking
 import ./sand { Disc, Glow, Sand }
 import ./scene
 import ./sweep
-import ./words
 
 pub view Viewer() {
-  live grains = looking.picture.grains
-  live title = "{words.title(looking.place)}"
-  live at_home = dots.at_home(@grains)
+  live title = captions.heading(looking.shown_places)
+  live at_home = dots.at_home(looking.grains)
   live next = captions.suggestion(looking.sight, looking.place, scene.minutes == sweep.longest)
-  live filling = dots.filling_width(@grains)
+  live filling = dots.filling_width(looking.grains)
 
   <section id="viewer" aria-label="The picture">
     <hgroup>
       <h2>{@title}</h2>
-      <p class="share">{captions.share(@grains.size)}</p>
+      <p class="share">{captions.share(looking.grains.size)}</p>
     </hgroup>
     <div class="plate">
       <div id="picture">
@@ -31,6 +30,12 @@ pub view Viewer() {
     <p class="caption" role="status">{captions.caption(looking.sight)}</p>
     <div class="row">
       <button class="primary" on.click={take_up(@next)}>{@next.label}</button>
+      <button
+        on.click={if looking.is_stacking { looking.take_apart() } else { looking.lay_together() }}
+      >
+        <Icon name={icons.layers}/>
+        if looking.is_stacking { "Take the pictures apart" } else { "Lay all pictures together" }
+      </button>
     </div>
   </section>
 }
