@@ -1,4 +1,5 @@
 import ./circle { Circle }
+import ./following { Story }
 import ./sliders { Sliders }
 import ./transit_map { TransitMap }
 import ./viewer { Viewer }
@@ -15,7 +16,7 @@ view Page() {
     </header>
     <div class="stage">
       <Circle/>
-      <TransitMap/>
+      <div class="river"><TransitMap/><Story/></div>
       <Viewer/>
     </div>
     <Sliders/>

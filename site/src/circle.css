@@ -4,3 +4,4 @@ h2 { font-size: 1.1rem }
 figure { position: relative }
 p { color: var(--mist); font-size: 0.78rem; line-height: 1.35; text-wrap: balance }
 #swept { opacity: 0.5 }
+#laid { cursor: crosshair }

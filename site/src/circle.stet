@@ -1,5 +1,6 @@
 // The mandala before and after the brushes.
 import ./dots
+import ./following { Ring, RingAmong }
 import ./looking
 import ./mandala { Spot, grain_count }
 import ./sand { Disc, Overlay, Sand }
@@ -9,10 +10,13 @@ pub view Circle() {
   live every_spot = List.filled_by(grain_count, spot => Spot(spot))
 
   <section aria-label="The circle">
-    <figure id="laid">
-      <Disc label="The mandala as it was laid: an eight-pointed star in a ring of petals">
-        <Sand dots={dots.at_home(scene.original)}/>
-      </Disc>
+    <figure>
+      <div id="laid" on.click={following.follow_nearest(scene.original, event)}>
+        <Disc label="The mandala as it was laid: an eight-pointed star in a ring of petals">
+          <Sand dots={dots.at_home(scene.original)}/>
+          <RingAmong grains={scene.original} radius={60}/>
+        </Disc>
+      </div>
       <figcaption><h2>"As it was laid"</h2></figcaption>
     </figure>
     <figure>
@@ -23,6 +27,7 @@ pub view Circle() {
       </div>
       <Overlay id="scoop">
         <Sand dots={dots.as_swept(scene.original, scene.sand, looking.spots)}/>
+        if following.spot is some(spot) { <Ring at={scene.original[spot].home} radius={60}/> }
       </Overlay>
       <figcaption>
         <h2>"As it was swept"</h2>

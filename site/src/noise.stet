@@ -1,5 +1,5 @@
-// Numbers that look like chance but depend only on their arguments. The page never rolls a die,
-// which is why the same sliders always give the same scene.
+// Numbers that look like chance but depend only on their arguments. That's why the same sliders
+// always give the same scene.
 
 pub type Percentile = Int where 0 <= it < 100
 

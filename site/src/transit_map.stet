@@ -1,5 +1,6 @@
 // The river, with each place's picture in its roundel.
 import ./dots
+import ./following { Ring, RingAmong }
 import ./geometry { Point }
 import ./looking
 import ./pictures { Picture }
@@ -26,6 +27,10 @@ pub view TransitMap() {
     </svg>
     <svg id="afloat" viewBox="0 0 {map_width} {map_height}" aria-hidden="true">
       <Sand dots={@line.afloat(@travelers, scene.journeys, scene.rain, scene.week)} width={12}/>
+      if following.spot is some(spot) and @travelers.spots.has(spot) {
+        distance = scene.journeys[spot].distance(scene.week)
+        <Ring at={@line.position(spot, distance, scene.rain)} radius={44}/>
+      }
     </svg>
     for i, picture in scene.gallery key i { <Station picture={picture}/> }
   </section>
@@ -55,6 +60,7 @@ view Station(picture: Picture) {
     <span class="roundel">
       <Disc label="A small picture of {words.grains(picture.grains.size)}">
         <Sand dots={dots.at_home(picture.grains)} width={dots.filling_width(picture.grains)}/>
+        <RingAmong grains={picture.grains} radius={110}/>
       </Disc>
     </span>
     <span class="name">{@title}</span>

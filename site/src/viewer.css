@@ -8,3 +8,4 @@ h2 { font-size: 1.7rem }
 
 .row { justify-content: center }
 .guides { fill: none; stroke: var(--hairline); stroke-width: 4; opacity: 0.7 }
+#picture { cursor: crosshair }

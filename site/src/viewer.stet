@@ -2,6 +2,7 @@
 import icons { Icon }
 import ./captions
 import ./dots
+import ./following { RingAmong }
 import ./looking
 import ./sand { Disc, Glow, Sand }
 import ./scene
@@ -19,10 +20,11 @@ pub view Viewer() {
       <p class="share">{captions.share(looking.grains.size)}</p>
     </hgroup>
     <div class="plate">
-      <div id="picture">
+      <div id="picture" on.click={following.follow_nearest(looking.grains, event)}>
         <Disc label="{@title}: its grains, drawn where they first lay">
           <GuideLines/>
           <Sand dots={@at_home} width={(7 * dots.grain_width + @filling) / 8}/>
+          <RingAmong grains={looking.grains} radius={46}/>
         </Disc>
       </div>
       <Glow dots={@at_home} width={@filling}/>

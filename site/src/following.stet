@@ -1,0 +1,53 @@
+// Following a single grain, which is ringed in each drawing that it's in.
+import ./geometry { Point }
+import ./mandala { Grain, Spot }
+import ./sand { disc_radius }
+import ./scene
+import ./story
+
+// A touch that's further than this from every grain follows none.
+const reach = 150.0
+
+pub var grain: Grain? = none
+
+// It's the grain that is followed, so a different sweep puts it on a different journey.
+pub live spot: Spot? =
+  @grain.map(followed => Spot(scene.sand.find(followed) else panic("sweeping loses no grain")))
+
+// `touch` is a click on a Disc in which `grains` are drawn at home.
+pub fn follow_nearest(grains: [Grain], touch: PointerEvent) {
+  scale = F64(2 * disc_radius) / touch.width
+  point = geometry.rounded(touch.x * scale - F64(disc_radius), touch.y * scale - F64(disc_radius))
+  @grain = grains
+    .filter(near => near.home.distance_to(point) < reach)
+    .min_by(near => near.home.distance_to(point))
+}
+
+fn follow_any() { @grain = scene.original[Random.below(scene.original.size)] }
+
+pub view Ring(at: Point, radius: Int) {
+  <circle class="shadow" cx={at.x} cy={at.y} r={radius}/>
+  <circle class="ring" cx={at.x} cy={at.y} r={radius}/>
+}
+
+// Rings the followed grain at its home, if it's one of these.
+pub view RingAmong(grains: List<Grain>, radius: Int) {
+  if @grain is some(followed) and grains.has(followed) {
+    <Ring at={followed.home} radius={radius}/>
+  }
+}
+
+pub view Story() {
+  <div class="story">
+    <p>
+      if (@grain, @spot) is (some(followed), some(start)) {
+        {story.tell(followed.color, scene.journeys[start], scene.week)}
+      } else {
+        "Each grain has a journey of its own. Touch one in the large picture to follow it."
+      }
+    </p>
+    <button class="small" on.click={if @grain is none { follow_any() } else { @grain = none }}>
+      if @grain is none { "Follow a grain" } else { "Let it go" }
+    </button>
+  </div>
+}

@@ -1,0 +1,66 @@
+import test_tabs { BrowserTab, css, open_tab }
+import ./reading { Dot, drawn, number, roundel, slide_to_year }
+
+with test_tabs
+
+fn ring(tab: BrowserTab, within: Str) -> Point {
+  target = css("{within} .ring")
+  Point {
+    x: number(tab.attribute(target, "cx") else ""),
+    y: number(tab.attribute(target, "cy") else ""),
+  }
+}
+
+fn touch(tab: BrowserTab, disc: Str, point: Point) {
+  scale = tab.bounding_box(css(disc)).width / 2100.0
+  tab.point_at(css(disc), F64(point.x + 1050) * scale, F64(point.y + 1050) * scale)
+  tab.pointer_down()
+  tab.pointer_up()
+}
+
+test "a touched grain is ringed at its home, where it was swept, and along its way" {
+  tab = open_tab("/")
+  tab.resize(1380, 860)
+  aim = drawn(tab, "#picture")[600].at
+  touch(tab, "#picture", aim)
+  home = ring(tab, "#viewer")
+  expect home.distance_to(aim) < 20.0 and ring(tab, "#laid") == home
+
+  color = drawn(tab, "#laid").first_where(dot => dot.at == home)?.color else panic("no such grain")
+  expect drawn(tab, "#scoop").has(Dot { at: ring(tab, "#scoop"), color })
+  expect tab.has_text(css(".story"), "This {color.name} grain reached the Footbridge")
+  expect ring(tab, "button[aria-label='Footbridge']") == home and tab.count(css("#map .ring")) == 1
+
+  for year in 1..24 {
+    slide_to_year(tab, year)
+    if not tab.has_text(css(".story"), "is waiting") { break }
+  }
+
+  expect drawn(tab, "#afloat").has(Dot { at: ring(tab, "#afloat"), color })
+}
+
+test "a touch on bare slate follows nothing, but the laid mandala always has a grain" {
+  tab = open_tab("/")
+  tab.resize(1380, 860)
+  bare = Point { x: -500, y: 500 }
+  touch(tab, "#picture", bare)
+  expect tab.count(css(".ring")) == 0
+  touch(tab, "#laid", bare)
+  expect ring(tab, "#laid").distance_to(bare) < 25.0 and tab.count(css("#viewer .ring")) == 0
+}
+
+test "the same grain is followed through any sweep, until it's let go" {
+  tab = open_tab("/")
+  slide_to_year(tab, 60)
+  tab.click("Follow a grain")
+  home = ring(tab, "#laid")
+  for minutes in ["0", "30", "60"] {
+    tab.type("Sweeping", minutes)
+    [stop] = tab.texts(css(".station:has(.ring) .name")) else panic("it should be at one stop")
+    expect ring(tab, "#laid") == home and roundel(tab, stop).any(dot => dot.at == home)
+    expect tab.has_text(css(".story"), stop)
+  }
+
+  tab.click("Let it go")
+  expect tab.count(css(".ring")) == 0
+}

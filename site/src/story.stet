@@ -1,0 +1,27 @@
+// One grain's journey, in words.
+import ./pattern { Color }
+import ./river { Journey, Stop, Week, leg }
+import ./words
+
+pub fn tell(color: Color, journey: Journey, week: Week) -> Text {
+  grain = "This {color.name} grain"
+  if journey.stop == :steps { return "{grain} has lodged in the Pouring Steps for good." }
+
+  arrival = "the {journey.stop.title} {words.time(journey.arrives)} after the pouring"
+  match journey.place(week) {
+    :resting(:steps) => "{grain} is waiting at the Pouring Steps. It will reach {arrival}."
+    :resting(_) => "{grain} reached {arrival}, and there it stays."
+    :traveling => "{grain} has left the {Stop.all[journey.distance(week) / leg].title} behind. It will reach {arrival}."
+  }
+}
+
+test "the story keeps up with the journey" {
+  journey = Journey { leaves: 100, arrives: 400, stop: :terrace }
+  ahead = "It will reach the Rice Terrace 7 years after the pouring."
+  expect tell(:jade, journey, 100) == "This jade grain is waiting at the Pouring Steps. {ahead}"
+  expect tell(:jade, journey, 250) == "This jade grain has left the Footbridge behind. {ahead}"
+  expect tell(:jade, journey, 400)
+    == "This jade grain reached the Rice Terrace 7 years after the pouring, and there it stays."
+  expect tell(:amber, Journey { leaves: 0, arrives: 0, stop: :steps }, 9)
+    == "This amber grain has lodged in the Pouring Steps for good."
+}
