@@ -5,6 +5,7 @@
 /* The page is always dark, since loose grains of color are lost on white. */
 :root {
   --font-heading: "Iowan Old Style", "Palatino Linotype", Palatino, Georgia, "Liberation Serif", serif;
+  --sliders-height: 8rem;
   --night: #11161f;
   --land: #171e2a;
   --slate: #090c12;

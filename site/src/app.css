@@ -13,11 +13,19 @@ header p { flex: 1 1 28rem; max-width: 46rem; color: var(--mist) }
 
 /* The map is as large as the window's height allows, and the circles keep in step with it. */
 .stage {
-  --map: clamp(29rem, 100dvh - 12.5rem, 54rem);
+  --map: clamp(27rem, 100dvh - 15rem, 52rem);
   display: grid;
-  grid-template-columns: min(var(--map) * 0.38, 18vw) min(var(--map) * 1.04, 45vw) minmax(0, 30rem);
+  grid-template-columns: min(var(--map) * 0.41, 18vw) min(var(--map) * 1.04, 45vw) minmax(0, 30rem);
   gap: 2.2vw;
   justify-content: space-between;
   align-items: center;
   padding: 1rem var(--margin);
+}
+
+@media (max-width: 60rem) {
+  .stage { grid-template-columns: minmax(0, 40rem); justify-content: center; gap: 0.9rem }
+
+  /* The picture comes straight after the map, so that both can be seen at once. */
+  .river { display: contents }
+  .river :global(.story) { order: 1 }
 }

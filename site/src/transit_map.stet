@@ -55,7 +55,10 @@ view Station(picture: Picture) {
     style.top="{100.0 * F64(@at.y) / F64(map_height)}%"
     aria-label={@title}
     aria-pressed={looking.shown_places.has(picture.place)}
-    on.click={looking.visit(picture.place)}
+    on.click={
+      looking.visit(picture.place)
+      Window.scroll_into_view("picture")
+    }
   >
     <span class="roundel">
       <Disc label="A small picture of {words.grains(picture.grains.size)}">

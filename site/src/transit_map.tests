@@ -11,7 +11,7 @@ test "the sand starts at the steps, and the rains decide where it ends" {
   expect counts(tab) == [1144, 1672, 1232, 1584, 1320, 880, 1144, 1232, 2592, 0]
   tab.type("Rains", "8")
   expect counts(tab) == [988, 1444, 1064, 1368, 1140, 760, 988, 1064, 3984, 0]
-  expect tab.texts(css(".setting")) == ["Brief, 3 minutes", "Great monsoons", "60 years"]
+  expect tab.texts(css(".setting")) == ["Brief, 3 min", "Monsoon", "60 years"]
 }
 
 test "the roundels hold what their counts say, and add up to the original" {

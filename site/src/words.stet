@@ -14,10 +14,10 @@ pub fn grains(count: Int) -> Text {
 }
 
 pub fn sweeping(minutes: Minutes) -> Text {
-  length = minutes.with_noun("minute", "minutes")
+  length = "{minutes} min"
   if minutes == 0 { return "Not at all" }
   if minutes <= sweep.longest_brief { return "Brief, {length}" }
-  if minutes < sweep.shortest_patient { "Unhurried, {length}" } else { "Patient, {length}" }
+  if minutes < sweep.shortest_patient { "Longer, {length}" } else { "Patient, {length}" }
 }
 
 pub table rains(rain: Rain) -> Str {
@@ -29,7 +29,7 @@ pub table rains(rain: Rain) -> Str {
   5 => "Soaking"
   6 => "Heavy"
   7 => "Torrential"
-  8 => "Great monsoons"
+  8 => "Monsoon"
 }
 
 pub fn year(week: Week) -> Int { week / weeks_in_a_year }
@@ -40,7 +40,7 @@ pub fn time(week: Week) -> Text {
 }
 
 expect [0, 1, 1200].map(grains) == ["0 grains", "1 grain", "1,200 grains"]
-expect sweeping(0) == "Not at all" and sweeping(1) == "Brief, 1 minute"
-expect sweeping(8) == "Brief, 8 minutes" and sweeping(9) == "Unhurried, 9 minutes"
-expect sweeping(44) == "Unhurried, 44 minutes" and sweeping(45) == "Patient, 45 minutes"
+expect sweeping(0) == "Not at all" and sweeping(1) == "Brief, 1 min"
+expect sweeping(8) == "Brief, 8 min" and sweeping(9) == "Longer, 9 min"
+expect sweeping(44) == "Longer, 44 min" and sweeping(45) == "Patient, 45 min"
 expect time(0) == "Just poured" and time(51) == "Under a year" and time(103) == "1 year"
