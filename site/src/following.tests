@@ -36,7 +36,7 @@ test "a touched grain is ringed at its home, where it was swept, and along its w
     if not tab.has_text(css(".story"), "is waiting") { break }
   }
 
-  expect drawn(tab, "#afloat").has(Dot { at: ring(tab, "#afloat"), color })
+  expect drawn(tab, "#afloat").has(Dot { at: ring(tab, "#followed"), color })
 }
 
 test "a touch on bare slate follows nothing, but the laid mandala always has a grain" {

@@ -8,7 +8,7 @@ section {
   background: var(--land);
 }
 
-svg { position: absolute; inset: 0; width: 100%; height: 100% }
+svg { position: absolute; inset: 0; width: 100%; height: 100%; pointer-events: none }
 #afloat { will-change: transform }
 
 polyline { fill: none; stroke-linejoin: round }

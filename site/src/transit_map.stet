@@ -27,12 +27,15 @@ pub view TransitMap() {
     </svg>
     <svg id="afloat" viewBox="0 0 {map_width} {map_height}" aria-hidden="true">
       <Sand dots={@line.afloat(@travelers, scene.journeys, scene.rain, scene.week)} width={12}/>
+    </svg>
+    for i, picture in scene.gallery key i { <Station picture={picture}/> }
+    // This ring is drawn last, so that it still shows while its grain passes under a roundel.
+    <svg id="followed" viewBox="0 0 {map_width} {map_height}" aria-hidden="true">
       if following.spot is some(spot) and @travelers.spots.has(spot) {
         distance = scene.journeys[spot].distance(scene.week)
         <Ring at={@line.position(spot, distance, scene.rain)} radius={44}/>
       }
     </svg>
-    for i, picture in scene.gallery key i { <Station picture={picture}/> }
   </section>
 }
 
