@@ -12,17 +12,17 @@ section {
   background: var(--slate);
 }
 
-.slider { display: grid; grid-template-columns: auto 1fr; gap: 0.2rem 0.5rem; align-items: center }
+.slider { display: grid; grid-template-columns: auto 1fr; column-gap: 0.5rem; align-items: center; align-self: start }
 label { display: flex; gap: 0.45rem; align-items: center; color: var(--ivory); font-weight: 500 }
 .setting { color: var(--saffron); text-align: end; white-space: nowrap; font-variant-numeric: tabular-nums }
+small { grid-column: 1 / -1; color: var(--mist); font-size: 0.78rem }
 input { grid-column: 1 / -1; width: 100%; min-width: 0; height: 1.75rem; margin: 0; cursor: pointer }
 .play { width: 6.5rem; height: 2.75rem; border-radius: 2rem }
 
 @media (max-width: 48rem) {
   section { grid-template-columns: 4fr minmax(1.25rem, 1fr) 5.75rem; gap: 0.1rem 1rem; padding-block: 0.5rem; font-size: 0.8rem }
   label { font-size: inherit }
-  label :global(svg) { display: none }
-  .slider { row-gap: 0 }
+  small, label :global(svg) { display: none }
   .slider:not(:first-child) { grid-column: span 2 }
   .play { width: 100% }
 }

@@ -18,6 +18,7 @@ pub view Sliders() {
         value={scene.minutes}
         on.input={scene.sweep_for(value)}
       />
+      <small>"How long the brushes mix the sand."</small>
     </div>
     <div class="slider">
       <label for="rains"><Icon name={icons.cloud_rain}/>"Rains"</label>
@@ -31,6 +32,7 @@ pub view Sliders() {
         value={scene.rain}
         on.input={scene.set_rain(value)}
       />
+      <small>"Heavier rains take more to the sea, sooner."</small>
     </div>
     <div class="slider">
       <label for="years"><Icon name={icons.hourglass}/>"Years"</label>
@@ -45,6 +47,7 @@ pub view Sliders() {
         value={scene.week}
         on.input={scene.go_to(value)}
       />
+      <small>"Slide back, and every grain retraces its journey."</small>
     </div>
     <button class="play" on.click={if scene.play.running { scene.pause() } else { scene.play() }}>
       if scene.play.running {
