@@ -26,6 +26,7 @@ test "a wedge with strays all over is not a whole, and nor is a ring" {
 }
 
 test "after any brief sweep, in any rains, the footbridge never has more than a torn wedge" {
+  set_time_limit(120s)
   original = mandala.lay()
   strokes = sweep.plan(original)
   for rain in 0..=heaviest_rain {
@@ -45,6 +46,7 @@ test "after any brief sweep, in any rains, the footbridge never has more than a 
 }
 
 test "after any patient sweep, in any rains, every stop ends up with the whole" {
+  set_time_limit(120s)
   original = mandala.lay()
   strokes = sweep.plan(original)
   for rain in 0..=heaviest_rain {
@@ -55,6 +57,23 @@ test "after any patient sweep, in any rains, every stop ends up with the whole" 
         picture = pictures.picture_of(:resting(stop), sand, journeys, last_week)
         expect judge(picture) == :whole
         expect widest_gap(picture.grains) < 200.0
+      }
+    }
+  }
+}
+
+test "after a patient sweep, no stop is called a wedge or ribbons while it fills" {
+  set_time_limit(120s)
+  original = mandala.lay()
+  strokes = sweep.plan(original)
+  for minutes in [45, 52, 60] {
+    sand = sweep.swept(original, strokes[..minutes])
+    for rain in 0..=heaviest_rain {
+      journeys = pictures.timetable(rain)
+      for week in 0..last_week by 104 {
+        for picture in pictures.take_all(sand, journeys, week)[1..9] {
+          expect judge(picture) is :empty | :sparse | :whole
+        }
       }
     }
   }
