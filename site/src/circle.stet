@@ -11,7 +11,7 @@ pub view Circle() {
 
   <section aria-label="The circle">
     <figure>
-      <div id="laid" on.click={following.follow_nearest(scene.original, event)}>
+      <div id="laid" role="presentation" on.click={following.follow_nearest(scene.original, event)}>
         <Disc label="The mandala as it was laid: an eight-pointed star in a ring of petals">
           <Sand dots={dots.at_home(scene.original)}/>
           <RingAmong grains={scene.original} radius={60}/>

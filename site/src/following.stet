@@ -1,5 +1,6 @@
 // Following a single grain, which is ringed in each drawing that it's in.
 import ./geometry { Point }
+import ./looking
 import ./mandala { Grain, Spot }
 import ./sand { disc_radius }
 import ./scene
@@ -23,7 +24,11 @@ pub fn follow_nearest(grains: [Grain], touch: PointerEvent) {
     .min_by(near => near.home.distance_to(point))
 }
 
-fn follow_any() { @grain = scene.original[Random.below(scene.original.size)] }
+// This is the keyboard's way to touch a grain in the large picture.
+fn follow_any() {
+  choices = if looking.grains.is_empty() { scene.original[..] } else { looking.grains[..] }
+  @grain = choices[Random.below(choices.size)]
+}
 
 pub view Ring(at: Point, radius: Int) {
   <circle class="shadow" cx={at.x} cy={at.y} r={radius}/>

@@ -64,3 +64,15 @@ test "the same grain is followed through any sweep, until it's let go" {
   tab.click("Let it go")
   expect tab.count(css(".ring")) == 0
 }
+
+test "the button picks a grain from the large picture, or from anywhere if that's empty" {
+  tab = open_tab("/")
+  tab.click("Little Sandbar")
+  tab.click("Follow a grain")
+  expect tab.has_text(css(".story"), "reached the Little Sandbar")
+
+  tab.click("Let it go")
+  slide_to_year(tab, 0)
+  tab.click("Follow a grain")
+  expect tab.texts(css(".station:has(.ring) .name")) == ["Pouring Steps"]
+}

@@ -20,7 +20,11 @@ pub view Viewer() {
       <p class="share">{captions.share(looking.grains.size)}</p>
     </hgroup>
     <div class="plate">
-      <div id="picture" on.click={following.follow_nearest(looking.grains, event)}>
+      <div
+        id="picture"
+        role="presentation"
+        on.click={following.follow_nearest(looking.grains, event)}
+      >
         <Disc label="{@title}: its grains, drawn where they first lay">
           <GuideLines/>
           <Sand dots={@at_home} width={(7 * dots.grain_width + @filling) / 8}/>
