@@ -36,9 +36,6 @@ pub proof fn every_grain_is_in_just_one_picture(
   spec found = rank(journeys[spot].place(week))
   claim 0 <= found < all.size
   claim every at in 0..all.size { all[at].spots.has(spot) == (at == found) }
-
-  prove range_list(0, grain_count)[spot] == spot
-  prove all[found].spots.has(spot)
 }
 
 pub proof fn sweeping_changes_no_count(
