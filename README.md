@@ -24,7 +24,7 @@ In site/src, the rules are in `mandala`, `sweep`, `river` and `pictures`, and th
 
 **Proved,** for every sweep, strength of rain and week:
 
-- Sweeping loses, doubles and changes no grain.
+- Sweeping never loses, doubles or changes a grain.
 - Every grain is in exactly one picture: a stop's, or the travelers'.
 - All the pictures together hold exactly the grains that were laid, each with its first color and home.
 - Sweeping never changes how many grains a place has.

@@ -23,6 +23,11 @@ test "at any width, the page fits and a touched stop's picture is clear of the s
   for (width, height) in [(320, 640), (390, 800), (800, 1000), (1000, 700), (1380, 860)] {
     tab.resize(width, height)
     expect not tab.overflows_horizontally(css("html"))
+    expect not tab.bounding_box(css("label[for=sweeping]"))
+      .overlaps(tab.bounding_box(css(".setting", text: "Longer, 44 min")))
+    expect not tab.overflows_horizontally(css("label[for=sweeping]"))
+    expect tab.bounding_box("Pouring Steps").x >= tab.bounding_box(css("#map")).x
+
     tab.click("Water Mill")
     picture = tab.bounding_box(css("#picture"))
     sliders = tab.bounding_box(css("[aria-label=Sliders]"))

@@ -20,7 +20,7 @@ input { grid-column: 1 / -1; width: 100%; min-width: 0; height: 1.75rem; margin:
 .play { width: 6.5rem; height: 2.75rem; border-radius: 2rem }
 
 @media (max-width: 48rem) {
-  section { grid-template-columns: 4fr minmax(1.25rem, 1fr) 5.75rem; gap: 0.1rem 1rem; padding-block: 0.5rem; font-size: 0.8rem }
+  section { grid-template-columns: 1fr max(0px, 40vw - 8rem) 5.75rem; gap: 0.1rem 1rem; padding-block: 0.5rem; font-size: 0.8rem }
   label { font-size: inherit }
   small, label :global(svg) { display: none }
   .slider:not(:first-child) { grid-column: span 2 }

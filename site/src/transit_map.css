@@ -26,7 +26,7 @@ polyline { fill: none; stroke-linejoin: round }
   padding: 0;
   background: none;
   translate: -50% calc(var(--roundel) / -2);
-  font-size: max(0.66rem, 2.2cqw);
+  font-size: clamp(2.2cqw, 0.66rem, 3.1cqw);
   line-height: 1.2;
   cursor: pointer;
 }
