@@ -53,3 +53,14 @@ test "sliding back in time finds every grain where it was" {
   slide_to_year(tab, 12)
   expect (drawn(tab, "#afloat"), roundel(tab, "Water Mill"), counts(tab)) == before
 }
+
+test "each stop's roundel sits on its place on the line" {
+  tab = open_tab("/")
+  map = tab.bounding_box(css("#map"))
+  scale = 3200.0 / map.width
+  for at, box in tab.bounding_boxes(css(".roundel"))[..9] {
+    (x, y) = (box.x + box.width / 2.0 - map.x, box.y + box.height / 2.0 - map.y)
+    center = geometry.rounded(x * scale, y * scale)
+    expect center.distance_to(route.station(river.Stop.all[at])) < 10.0
+  }
+}
