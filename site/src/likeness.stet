@@ -22,21 +22,32 @@ pub fn judge(picture: Picture) -> Likeness {
 
   if picture.grains.is_empty() { return :empty }
   if picture.grains.size < fewest_to_judge { return :sparse }
-  if patches_reached(picture.grains) == patch_count { return :whole }
+  if is_whole(picture.grains) { return :whole }
   if is_wedge(picture) { return :wedge }
   if picture.grains.size < fewest_to_trust_a_gap { :sparse } else { :ribbons }
 }
 
 // How thickly the grains lie in the part of the circle that they reach. The original's is 1.
 pub fn density(grains: [Grain]) -> F64 {
-  F64(grains.size * patch_count) / F64(grain_count * max(patches_reached(grains), 1))
+  reached = tally(grains).count(found => not is_thin(found, grains.size))
+  F64(grains.size * patch_count) / F64(grain_count * max(reached, 1))
 }
 
-// A stray grain isn't enough: a patch counts if it has a fifth of an even share.
-fn patches_reached(grains: [Grain]) -> Int {
-  var tally = List.filled(patch_count, 0)
-  for grain in grains { tally[patch_of(grain.home)] += 1 }
-  tally.count(found => found > 0 and 5 * found * patch_count >= grains.size)
+// Chance can leave one patch thin in the best mixed sand. That's no gap unless it's nearly bare.
+fn is_whole(grains: [Grain]) -> Bool {
+  patches = tally(grains)
+  patches.count(found => is_thin(found, grains.size)) <= 1
+    and not patches.any(found => is_thin(2 * found, grains.size))
+}
+
+// A stray grain isn't enough: a patch is thin until it has a fifth of an even share.
+fn is_thin(found: Int, total: Int) -> Bool { found == 0 or 5 * found * patch_count < total }
+
+// How many of the grains have their home in each patch.
+fn tally(grains: [Grain]) -> List<Int> {
+  var patches = List.filled(patch_count, 0)
+  for grain in grains { patches[patch_of(grain.home)] += 1 }
+  patches
 }
 
 // This runs for each grain in each frame, so it works out no angle. A quarter is cut at 30 and 60

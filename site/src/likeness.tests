@@ -1,3 +1,5 @@
+import ./mandala { Board }
+import ./pictures { Timetable }
 import ./river { Stop, heaviest_rain, last_week }
 import ./sweep
 
@@ -25,6 +27,23 @@ test "a wedge with strays all over is not a whole, and nor is a ring" {
   expect judge(picture_where((_, grain) => origin.distance_to(grain.home) > 700.0)) == :ribbons
 }
 
+// A picture with 40 grains in each patch, except for the first few.
+fn picture_with_patches(first_few: [Int]) -> Picture {
+  var found = List.filled(patch_count, 0)
+  picture_where((_, grain) => {
+    patch = patch_of(grain.home)
+    found[patch] += 1
+    found[patch] <= (first_few.get(patch) else 40)
+  })
+}
+
+test "one thin patch is no gap, but two are, and so is one that's nearly bare" {
+  expect judge(picture_with_patches([8, 8, 8])) == :whole
+  expect judge(picture_with_patches([4])) == :whole
+  expect judge(picture_with_patches([7, 7])) == :ribbons
+  expect judge(picture_with_patches([3])) == :ribbons
+}
+
 test "after any brief sweep, in any rains, the footbridge never has more than a torn wedge" {
   set_time_limit(120s)
   original = mandala.lay()
@@ -33,10 +52,7 @@ test "after any brief sweep, in any rains, the footbridge never has more than a 
     journeys = pictures.timetable(rain)
     for minutes in 0..=sweep.longest_brief {
       sand = sweep.swept(original, strokes[..minutes])
-      for week in 0..last_week by 52 {
-        early = pictures.picture_of(:resting(:footbridge), sand, journeys, week)
-        expect judge(early) is :empty | :sparse | :wedge
-      }
+      expect verdicts_while_filling(:footbridge, sand, journeys) == [:empty, :sparse, :wedge]
 
       picture = pictures.picture_of(:resting(:footbridge), sand, journeys, last_week)
       expect judge(picture) == :wedge
@@ -56,6 +72,7 @@ test "after any patient sweep, in any rains, every stop ends up with the whole" 
       for stop in Stop.all {
         picture = pictures.picture_of(:resting(stop), sand, journeys, last_week)
         expect judge(picture) == :whole
+        expect not tally(picture.grains).any(found => is_thin(found, picture.grains.size))
         expect widest_gap(picture.grains) < 200.0
       }
     }
@@ -63,20 +80,63 @@ test "after any patient sweep, in any rains, every stop ends up with the whole" 
 }
 
 test "after a patient sweep, no stop is called a wedge or ribbons while it fills" {
+  set_time_limit(300s)
+  original = mandala.lay()
+  strokes = sweep.plan(original)
+  for rain in 0..=heaviest_rain {
+    journeys = pictures.timetable(rain)
+    for minutes in sweep.shortest_patient..=sweep.longest {
+      sand = sweep.swept(original, strokes[..minutes])
+      miscalled = Stop.all[1..].filter(stop => {
+        verdicts_while_filling(stop, sand, journeys).any(verdict => verdict is :wedge | :ribbons)
+      })
+
+      expect (minutes, rain, miscalled) == (minutes, rain, [])
+    }
+  }
+}
+
+test "after any sweep at all, a full stop is called whole only if it has no wide gap" {
   set_time_limit(120s)
   original = mandala.lay()
   strokes = sweep.plan(original)
-  for minutes in [45, 52, 60] {
+  timetables = List.filled_by(heaviest_rain + 1, rain => pictures.timetable(rain))
+  for minutes in 0..=sweep.longest {
     sand = sweep.swept(original, strokes[..minutes])
-    for rain in 0..=heaviest_rain {
-      journeys = pictures.timetable(rain)
-      for week in 0..last_week by 104 {
-        for picture in pictures.take_all(sand, journeys, week)[1..9] {
-          expect judge(picture) is :empty | :sparse | :whole
+    for journeys in timetables {
+      for picture in pictures.take_all(sand, journeys, last_week)[..Stop.all.size] {
+        verdict = judge(picture)
+        expect verdict is :wedge | :ribbons | :whole
+        if minutes == 0 { expect verdict == :wedge }
+        if verdict == :whole {
+          expect minutes > sweep.longest_brief and widest_gap(picture.grains) < 200.0
         }
       }
     }
   }
+}
+
+// What a stop below the steps is called as the weeks pass, without repeats. Play can show any week,
+// so this judges each one in which a grain arrives.
+fn verdicts_while_filling(stop: Stop, sand: Board, journeys: Timetable) -> List<Likeness> {
+  full = pictures.picture_of(:resting(stop), sand, journeys, last_week)
+  arrivals = full.spots.sorted_by(spot => journeys[spot].arrives)
+  var picture = pictures.picture_of(:resting(stop), sand, journeys, 0)
+  var verdicts: List<Likeness> = [judge(picture)]
+  for i, spot in arrivals {
+    at = picture.spots.partition_point(other => other < spot)
+    picture.spots.insert(at, spot)
+    picture.grains.insert(at, sand[spot])
+    if arrivals.get(i + 1) is some(next) and journeys[next].arrives == journeys[spot].arrives {
+      continue
+    }
+
+    verdict = judge(picture)
+    if verdicts.last() != verdict { verdicts.push(verdict) }
+  }
+
+  expect picture == full
+  verdicts
 }
 
 // A second opinion, which knows nothing of patches: how far from any grain one can get.

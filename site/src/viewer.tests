@@ -35,6 +35,15 @@ test "sweeping turns the footbridge's wedge into ribbons, and then into the whol
   }
 }
 
+test "a patch that's thin by chance doesn't turn the whole into ribbons" {
+  tab = open_tab("/")
+  tab.type("Sweeping", "55")
+  tab.type("Rains", "8")
+  slide_to_year(tab, 24)
+  tab.click("Little Sandbar")
+  expect says(tab, "The whole mandala, faintly.")
+}
+
 test "the swept circle lights the scoop that the picture's grains came from" {
   tab = open_tab("/")
   slide_to_year(tab, 60)
