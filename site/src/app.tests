@@ -15,12 +15,19 @@ test "a stop can be chosen from the keyboard" {
   expect tab.texts(css("#viewer h2")) == ["Water Mill"]
 }
 
-test "at any width, the page fits and a touched stop's picture is clear of the sliders" {
+// Phones both ways up, tablets and desktops, and short windows on each side of the layout's breaks.
+const windows: List<(Int, Int)> = [
+  (320, 640), (390, 800), (568, 320), (667, 375), (844, 390), (932, 430),
+  (800, 1000), (1000, 700), (1380, 860), (2560, 1300),
+  (320, 300), (768, 300), (769, 300), (960, 300), (961, 300), (1380, 360),
+]
+
+test "in any window, the page fits and a touched stop's picture is clear of the sliders" {
   set_time_limit(120s)
   tab = open_tab("/")
   tab.type("Sweeping", "44")
   tab.type("Rains", "7")
-  for (width, height) in [(320, 640), (390, 800), (800, 1000), (1000, 700), (1380, 860)] {
+  for (width, height) in windows {
     tab.resize(width, height)
     expect not tab.overflows_horizontally(css("html"))
     expect not tab.bounding_box(css("label[for=sweeping]"))
@@ -28,10 +35,17 @@ test "at any width, the page fits and a touched stop's picture is clear of the s
     expect not tab.overflows_horizontally(css("label[for=sweeping]"))
     expect tab.bounding_box("Pouring Steps").x >= tab.bounding_box(css("#map")).x
 
-    tab.click("Water Mill")
-    picture = tab.bounding_box(css("#picture"))
-    sliders = tab.bounding_box(css("[aria-label=Sliders]"))
-    expect 0.0 <= picture.y and picture.y + picture.height <= sliders.y
+    for stop in ["Water Mill", "Sea"] {
+      tab.click(stop)
+      picture = tab.bounding_box(css("#picture"))
+      sliders = tab.bounding_box(css("[aria-label=Sliders]"))
+      expect 0.0 <= picture.y and picture.y + picture.height <= sliders.y
+      expect sliders.y + sliders.height <= F64(height) + 0.5
+
+      // Shrinking the picture to a speck is no way to make it fit.
+      expect picture.width >= 130.0 and picture.height >= 130.0
+      expect tab.bounding_box(css(".glow")) == picture
+    }
   }
 }
 

@@ -4,7 +4,7 @@ section {
   bottom: 0;
   z-index: 1;
   display: grid;
-  grid-template-columns: 1fr 0.8fr 1.3fr auto;
+  grid-template-columns: minmax(12.5rem, 1fr) minmax(9.5rem, 0.8fr) 1.3fr auto;
   gap: 0.4rem clamp(1.2rem, 3vw, 3rem);
   align-items: center;
   padding: 0.8rem var(--margin);

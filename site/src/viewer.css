@@ -1,7 +1,13 @@
 section { display: grid; gap: 0.8rem; justify-items: center; text-align: center }
 h2 { font-size: 1.7rem }
 .share { margin: 0; color: var(--mist); font-variant-numeric: tabular-nums }
-.plate { position: relative; width: min(100%, var(--map) - 10rem) }
+
+/* In a short window, the picture shrinks to the room that the sliders leave. */
+.plate {
+  position: relative;
+  width: min(100%, var(--map) - 10rem);
+  max-width: max(8rem, 100svh - var(--sliders-height) - 0.5rem);
+}
 
 /* There's room for the longest caption, so that nothing jumps when it changes. */
 .caption { min-height: 3lh; font: italic 1.08rem / 1.4 var(--font-heading); text-wrap: balance }
@@ -14,7 +20,7 @@ h2 { font-size: 1.7rem }
   section { grid-template-columns: 1.1fr 1fr; gap: 0.4rem 1rem; justify-items: start; text-align: start }
   hgroup { align-self: end }
   h2 { font-size: clamp(1.2rem, 4vw, 1.7rem) }
-  .plate { grid-area: 1 / 1 / 3; width: 100% }
+  .plate { grid-area: 1 / 1 / 3; justify-self: center; width: 100% }
   .caption { min-height: 7lh; font-size: clamp(0.9rem, 2.6vw, 1.08rem); line-height: 1.3 }
   .row { grid-column: 1 / -1; justify-self: center }
   button { font-size: 0.82rem }
