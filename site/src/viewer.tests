@@ -1,6 +1,6 @@
 import test_tabs { BrowserTab, css, open_tab, wait }
 import ./geometry { origin }
-import ./reading { counts, drawn, roundel, slide_to_year }
+import ./reading { Dot, counts, drawn, in_order, roundel, slide_to_year }
 
 with test_tabs
 
@@ -15,6 +15,45 @@ test "touching a place shows its own grains, name and count" {
     expect tab.texts(css(".share")) == ["{counts(tab)[at].with_commas()} of 12,800 grains"]
     expect drawn(tab, "#picture") == roundel(tab, title)
   }
+}
+
+// The dots in each layer of the wash.
+fn wash(tab: BrowserTab) -> List<List<Dot>> {
+  layers = tab.count(css(".glow > *"))
+  List.filled_by(layers, at => drawn(tab, ".glow > :nth-child({at + 1})"))
+}
+
+test "the wash is made from a place's own grains, and from no others" {
+  tab = open_tab("/")
+  tab.type("Sweeping", each("3", "60"))
+  for title in tab.texts(css(".station .name")) {
+    tab.click(title)
+    (own, layers) = (roundel(tab, title), wash(tab))
+    expect not layers.is_empty() and layers.all(layer => layer == own)
+
+    // The dots and the wash are all the sand that's there.
+    expect tab.count(css("#viewer path.lapis")) == layers.size + 1
+  }
+}
+
+test "a stop that has no grains has nothing in its wash" {
+  tab = open_tab("/")
+  tab.type("Sweeping", "60")
+  slide_to_year(tab, 0)
+  expect wash(tab).all(layer => layer.is_empty())
+}
+
+test "a stack's wash is made from the pictures laid so far, and the full stack has none" {
+  tab = open_tab("/")
+  tab.type("Sweeping", "60")
+  tab.click("Lay all pictures together")
+  wait(500ms)
+  so_far = in_order(roundel(tab, "Pouring Steps") + roundel(tab, "Footbridge"))
+  layers = wash(tab)
+  expect not layers.is_empty() and layers.all(layer => layer == so_far)
+
+  wait(5s)
+  expect wash(tab).is_empty()
 }
 
 test "sweeping turns the footbridge's wedge into ribbons, and then into the whole" {
