@@ -39,6 +39,20 @@ test "a touched grain is ringed at its home, where it was swept, and along its w
   expect drawn(tab, "#afloat").has(Dot { at: ring(tab, "#followed"), color })
 }
 
+test "in any rains, a traveler's ring is round its dot on the river" {
+  tab = open_tab("/")
+  tab.click("Travelers")
+  for rain in 0..=8 {
+    tab.type("Rains", "{rain}")
+    tab.click("Follow a grain")
+    home = ring(tab, "#viewer")
+    color =
+      drawn(tab, "#picture").first_where(dot => dot.at == home)?.color else panic("no such grain")
+    expect drawn(tab, "#afloat").has(Dot { at: ring(tab, "#followed"), color })
+    tab.click("Let it go")
+  }
+}
+
 test "a touch on bare slate follows nothing, but the laid mandala always has a grain" {
   tab = open_tab("/")
   tab.resize(1380, 860)

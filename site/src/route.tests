@@ -6,18 +6,24 @@ test "the line runs only level, upright or at 45 degrees" {
   }
 }
 
-test "a grain passes through every stop, stays between the banks, and never jumps" {
-  (spot, rain) = (each(0, 1, 2, 12_799), each(0, 8))
+test "in any lane, a grain passes through every stop, stays between the banks, and never jumps" {
+  set_time_limit(120s)
+  rain = each(0..=river.heaviest_rain)
   line = Line()
   half_width = F64(river_width(rain)) / 2.0
-  for stop in Stop.all {
-    expect line.position(spot, Int(stop) * leg, rain).distance_to(station(stop)) < half_width
-  }
+  var spot_by_lane = Map<Int, Spot>()
+  for spot in 0..mandala.grain_count { spot_by_lane[noise.percentile(:lane, spot)] = spot }
 
-  for distance in 20..=80_000 by 20 {
-    here = line.position(spot, distance, rain)
-    expect here.distance_to(line.position(spot, distance - 20, rain)) < 8.0
-    marker = line.markers[distance / 20]
-    expect here.distance_to(rounded(marker.x, marker.y)) < half_width - 6.0
+  for _, spot in spot_by_lane {
+    for stop in Stop.all {
+      expect line.position(spot, Int(stop) * leg, rain).distance_to(station(stop)) < half_width
+    }
+
+    for distance in 20..=80_000 by 20 {
+      here = line.position(spot, distance, rain)
+      expect here.distance_to(line.position(spot, distance - 20, rain)) < 8.0
+      marker = line.markers[distance / 20]
+      expect here.distance_to(rounded(marker.x, marker.y)) < half_width - 6.0
+    }
   }
 }

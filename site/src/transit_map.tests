@@ -1,5 +1,5 @@
-import test_tabs { css, open_tab }
-import ./reading { counts, drawn, in_order, roundel, slide_to_year }
+import test_tabs { BrowserTab, css, open_tab }
+import ./reading { counts, drawn, in_order, number, roundel, slide_to_year }
 
 with test_tabs
 
@@ -28,6 +28,54 @@ test "the grains on the line are the travelers, color for color" {
   afloat = drawn(tab, "#afloat").map(dot => Int(dot.color))
   expect afloat.size > 1000
   expect afloat.sorted() == roundel(tab, "Travelers").map(dot => Int(dot.color)).sorted()
+}
+
+fn stroke_width(tab: BrowserTab, selector: Str) -> F64 {
+  F64(number(tab.attribute(css(selector), "stroke-width") else ""))
+}
+
+// The middle of the river, as the page has drawn it.
+fn midstream(tab: BrowserTab) -> List<(F64, F64)> {
+  points = tab.attribute(css(".water"), "points") else panic("there's no river")
+  points.words().list().filter_map(pair => {
+    (x, y) = pair.cut(',')
+    (try x.to_float(), try (try y).to_float())
+  })
+}
+
+fn distance_from(line: [(F64, F64)], point: Point) -> F64 {
+  var nearest = F64.infinity()
+  for at in 1..line.size {
+    (x, y) = (F64(point.x) - line[at].0, F64(point.y) - line[at].1)
+    (across, down) = (line[at - 1].0 - line[at].0, line[at - 1].1 - line[at].1)
+    along = ((x * across + y * down) / (across * across + down * down)).clamp(0.0, 1.0)
+    nearest = min(nearest, (x - along * across).hypot(y - along * down))
+  }
+
+  nearest
+}
+
+test "in any rains, the travelers spread out to the banks that are drawn, and stay between them" {
+  set_time_limit(120s)
+  tab = open_tab("/")
+  for rain in 0..=river.heaviest_rain {
+    tab.type("Rains", "{rain}")
+    line = midstream(tab)
+    furthest = drawn(tab, "#afloat").map(dot => distance_from(line, dot.at)).max()
+      else panic("nothing is afloat")
+    room = (stroke_width(tab, ".water") - stroke_width(tab, "#afloat g")) / 2.0
+    expect room - 12.0 < furthest < room
+    expect stroke_width(tab, ".banks") > stroke_width(tab, ".water")
+    expect tab.attribute(css(".banks"), "points") == tab.attribute(css(".water"), "points")
+  }
+}
+
+test "the travelers and the ring are drawn on sheets that line up with the river's" {
+  tab = open_tab("/")
+  for sheet in ["#map > svg:has(.water)", "#afloat", "#followed"] {
+    expect tab.bounding_box(css(sheet)) == tab.bounding_box(css("#map"))
+    expect tab.attribute(css(sheet), "viewBox") == "0 0 3200 3050"
+  }
 }
 
 test "after two years no traveler has got as far as the footbridge" {
