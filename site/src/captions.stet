@@ -14,6 +14,10 @@ pub type Sight =
   | full_stack
 
 pub fn sight(picture: Picture, journeys: Timetable) -> Sight {
+  // A caption never says that there's no sand over a picture that has some.
+  claim if result is :still_water | :settled(:empty) { picture.grains.is_empty() }
+  claim (result is :travelers | :still_water) == (picture.place == :traveling)
+
   match picture.place {
     :traveling => if picture.grains.is_empty() { :still_water } else { :travelers }
     :resting(:steps) if picture.spots.any(spot => journeys[spot].stop != :steps) => :poured_heap

@@ -20,6 +20,18 @@ const torn_edge = 0.04
 pub fn judge(picture: Picture) -> Likeness {
   claim (result == :empty) == picture.grains.is_empty()
 
+  // A picture is never called whole while a part of the circle is missing from it.
+  claim if result == :whole {
+    every patch in 0..patch_count { grains_in(patch, picture.grains) > 0 }
+  }
+
+  // Nor is it said to have gaps when every part has even a fifth of its share.
+  claim if result is :wedge | :ribbons {
+    any patch in 0..patch_count {
+      5 * patch_count * grains_in(patch, picture.grains) < picture.grains.size
+    }
+  }
+
   if picture.grains.is_empty() { return :empty }
   if picture.grains.size < fewest_to_judge { return :sparse }
   if is_whole(picture.grains) { return :whole }
@@ -43,8 +55,14 @@ fn is_whole(grains: [Grain]) -> Bool {
 // A stray grain isn't enough: a patch is thin until it has a fifth of an even share.
 fn is_thin(found: Int, total: Int) -> Bool { found == 0 or 5 * found * patch_count < total }
 
-// How many of the grains have their home in each patch.
+spec fn grains_in(patch: Int, grains: [Grain]) -> Int {
+  grains.count(grain => patch_of(grain.home) == patch)
+}
+
 fn tally(grains: [Grain]) -> List<Int> {
+  claim result.size == patch_count
+  claim every patch in 0..patch_count { result[patch] == grains_in(patch, grains) }
+
   var patches = List.filled(patch_count, 0)
   for grain in grains { patches[patch_of(grain.home)] += 1 }
   patches

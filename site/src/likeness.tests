@@ -27,6 +27,15 @@ test "a wedge with strays all over is not a whole, and nor is a ring" {
   expect judge(picture_where((_, grain) => origin.distance_to(grain.home) > 700.0)) == :ribbons
 }
 
+test "the patches are equal in area, and each is one small part of the circle" {
+  original = mandala.lay()
+  for patch in 0..patch_count {
+    homes = original.map(grain => grain.home).filter(home => patch_of(home) == patch)
+    expect 335 < homes.size < 375
+    expect homes.all(home => home.distance_to(homes[0]) < 600.0)
+  }
+}
+
 // A picture with 40 grains in each patch, except for the first few.
 fn picture_with_patches(first_few: [Int]) -> Picture {
   var found = List.filled(patch_count, 0)

@@ -43,6 +43,8 @@ pub fn picture_of(place: Place, sand: Board, journeys: Timetable, week: Week) ->
 }
 
 pub fn find(pictures: [Picture], place: Place) -> Picture {
+  claim result.place == place and pictures.has(result)
+
   pictures.first_where(picture => picture.place == place) else panic("every place has a picture")
 }
 

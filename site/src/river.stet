@@ -39,12 +39,20 @@ pub type Place = resting(Stop) | traveling
 // Each stop fills in its turn, and the rest of the sand goes by. Heavier rains scour the banks,
 // which leaves less room.
 fn destination(spot: Spot, rain: Rain) -> Stop {
+  spec percent = 100 - 3 * rain
+  claim (room_down_to(result) - result.room) * percent
+    <= 100 * spot
+    < room_down_to(result) * percent
+
   Stop.all.first_where(stop => 100 * spot < room_down_to(stop) * (100 - 3 * rain)) else :sea
 }
 
 fn room_down_to(last: Stop) -> Int { Stop.all[..Int(last) + 1].sum(stop => stop.room) }
 
 pub fn journey(spot: Spot, rain: Rain) -> Journey {
+  // Each leg takes a year at least, even in the heaviest rains.
+  claim result.arrives - result.leaves >= Int(result.stop) * weeks_in_a_year
+
   stop = destination(spot, rain)
   if stop == :steps { return Journey { leaves: 0, arrives: 0, stop } }
 
@@ -72,6 +80,7 @@ pub fn Journey.place(self, week: Week) -> Place {
 pub fn Journey.distance(self, week: Week) -> Int {
   // The map and the pictures agree: a grain that rests at a stop is exactly that far down.
   claim if @place(week) is :resting(stop) { result == Int(stop) * leg }
+  claim if @place(week) == :traveling { 0 < result < Int(@stop) * leg }
   claim 0 <= result <= Int(@stop) * leg
 
   if week <= @leaves { return 0 }
@@ -97,4 +106,33 @@ pub proof fn settled_sand_stays(trip: Journey, stop: Stop, earlier: Week, later:
 pub proof fn heavier_rain_carries_sand_at_least_as_far(spot: Spot, lighter: Rain, heavier: Rain) {
   require lighter <= heavier
   claim Int(journey(spot, lighter).stop) <= Int(journey(spot, heavier).stop)
+}
+
+// So each stop's sand is one run of the pour, which is a wedge of the swept board.
+pub proof fn stops_fill_in_turn(earlier: Spot, later: Spot, rain: Rain) {
+  require earlier <= later
+  claim Int(journey(earlier, rain).stop) <= Int(journey(later, rain).stop)
+}
+
+// Each stop gets 750 grains at least. A river that moved no sand would keep all the rules above.
+pub proof fn no_stop_goes_without(stop: Stop, rain: Rain, spot: Spot) {
+  spec first = (room_down_to(stop) - stop.room) * (100 - 3 * rain) / 100
+  claim 0 <= first and first + 750 <= mandala.grain_count
+  claim if first <= spot < first + 750 { journey(spot, rain).stop == stop }
+}
+
+pub proof fn sand_never_leaps(spot: Spot, rain: Rain, week: Week, next: Week) {
+  require next == week + 1
+
+  spec trip = journey(spot, rain)
+  claim trip.distance(next) - trip.distance(week) <= leg / 50
+
+  if trip.leaves <= week < trip.arrives {
+    an_even_step_is_short(Int(trip.stop) * leg, trip.arrives - trip.leaves, week - trip.leaves)
+  }
+}
+
+proof fn an_even_step_is_short(length: Int, weeks: Int, passed: Int) {
+  require 0 <= passed < weeks, 0 <= length <= weeks * (leg / 50)
+  claim length * (passed + 1) / weeks - length * passed / weeks <= leg / 50
 }
