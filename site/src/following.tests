@@ -79,6 +79,23 @@ test "the same grain is followed through any sweep, until it's let go" {
   expect tab.count(css(".ring")) == 0
 }
 
+test "a followed grain's story keeps to the year in which it really settles" {
+  tab = open_tab("/")
+  tab.type("Rains", each("0", "8"))
+  slide_to_year(tab, 60)
+  tab.click("Gorge Pool")
+  tab.click("Follow a grain")
+  story = tab.texts(css(".story p"))[0]
+  [year] =
+    story.words().list().filter_map(word => word.to_int()) else panic("it should give a year")
+
+  tab.type("Years", "{year * 52 - 13}")
+  expect tab.texts(css(".station:has(.ring) .name")) == ["Travelers"]
+  expect tab.has_text(css(".story"), "It will reach the Gorge Pool {year} years after")
+  slide_to_year(tab, year + 1)
+  expect tab.texts(css(".station:has(.ring) .name")) == ["Gorge Pool"]
+}
+
 test "the button picks a grain from the large picture, or from anywhere if that's empty" {
   tab = open_tab("/")
   tab.click("Little Sandbar")
