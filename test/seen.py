@@ -20,6 +20,7 @@ SAND = {
     "amber": (238, 138, 38), "saffron": (251, 194, 60), "chalk": (241, 233, 214),
 }
 GROUND = {"slate": (9, 12, 18), "night": (17, 22, 31), "water": (27, 66, 87)}
+BANK = (111, 176, 204)
 
 # A window's width, height and pixel ratio. The ratio lets the smallest dot cover a whole pixel.
 DESKTOP = (1280, 800, 2)
@@ -91,15 +92,15 @@ class Drawing:
         return self.screenshot.pixel(*self.in_window(point))
 
 
-def photograph(name, window, steps):
-    """Takes the steps on a fresh page, and returns its drawings."""
+def photograph(name, window, steps, question):
+    """Takes the steps on a fresh page. Returns a screenshot, and the texts that `question` gives."""
     width, height, ratio = window
     line = "; ".join([
         'tab = open_tab("/")',
         f"tab.resize({width}, {height}, pixel_ratio: {ratio}.0)",
         *steps,
         f'tab.screenshot("{name}")',
-        f'{json.dumps(DRAWINGS)}.map(svg => describe(tab, svg)).join(";")',
+        f'{question}.join(";")',
     ])
     command = ["stet", "eval", "site/src/reading.tests", "--json", line]
     run = subprocess.run(command, capture_output=True, text=True, timeout=300)
@@ -107,8 +108,13 @@ def photograph(name, window, steps):
     [report] = json.loads(run.stdout)["lines"]
     assert [case["ending"] for case in report["cases"]] == ["finished"], report
 
-    descriptions = report["cases"][0]["results"][-1].strip('"').split(";")
-    screenshot = Screenshot(f"tmp/screenshots/{name}.png", ratio)
+    answers = report["cases"][0]["results"][-1].strip('"').split(";")
+    return Screenshot(f"tmp/screenshots/{name}.png", ratio), answers
+
+
+def drawings(name, window, steps):
+    question = f"{json.dumps(DRAWINGS)}.map(svg => describe(tab, svg))"
+    screenshot, descriptions = photograph(name, window, steps, question)
     return {svg: Drawing(text, screenshot) for svg, text in zip(DRAWINGS, descriptions, strict=True)}
 
 
@@ -170,8 +176,28 @@ def washed_share(picture, nearest, furthest):
     return sum(math.dist(picture.pixel(point), GROUND["slate"]) > 15 for point in points) / len(points)
 
 
+def expect_river_and_rings_to_show():
+    # By the end nothing is afloat, so the water is bare.
+    steps = ['tab.type("Years", "3120")', 'tab.click("Follow a grain")']
+    left_edges = 'tab.bounding_boxes(css(".ring")).map(box => "{box.x} {box.y + box.height / 2.0}")'
+    question = f'([describe(tab, "#afloat")] + {left_edges})'
+    screenshot, [description, *rings] = photograph("followed", DESKTOP, steps, question)
+
+    # The river runs upright through x = 3040, and in steady rain it's 134 wide.
+    river = Drawing(description, screenshot)
+    for x, color in [(2969, BANK), (2980, GROUND["water"]), (3100, GROUND["water"]), (3111, BANK)]:
+        expect(math.dist(river.pixel((x, 780)), color) < 30, f"the river can't be seen at x = {x}")
+
+    # The grain is ringed as laid, as swept, at its stop and in the large picture.
+    expect(len(rings) == 4, f"there are {len(rings)} rings")
+    for ring in rings:
+        left, y = map(float, ring.split())
+        edge = [screenshot.pixel(left + step / 2, y) for step in range(-4, 5)]
+        expect(any(min(pixel) > 245 for pixel in edge), f"the ring at {ring} can't be seen")
+
+
 def main():
-    page = photograph("wedge", DESKTOP, ['tab.type("Sweeping", "3")', 'tab.click("Footbridge")'])
+    page = drawings("wedge", DESKTOP, ['tab.type("Sweeping", "3")', 'tab.click("Footbridge")'])
     expect_dots_to_show("wedge", page, has_every_color=False)
 
     # The guide lines cross a few of the points.
@@ -180,11 +206,12 @@ def main():
 
     patient = ['tab.type("Sweeping", "60")', 'tab.click("Little Sandbar")']
     for scene, window in [("whole", DESKTOP), ("whole-on-a-phone", PHONE)]:
-        page = photograph(scene, window, patient)
+        page = drawings(scene, window, patient)
         expect_dots_to_show(scene, page, has_every_color=True)
         share = washed_share(page["#picture svg"], 30, 70)
         expect(share > 0.95, f"{scene}: the wash fills only {share:.0%} of the small gaps")
 
+    expect_river_and_rings_to_show()
     sys.exit("\n".join(failures) or 0)
 
 
