@@ -9,10 +9,11 @@ Follow a swept sand mandala down a river drawn as a transit map, and find a fain
 
 It's HTML and SVG, written in Stet. Stet's pages are experimental, and this one has only been tried in Chromium.
 
-    stet run --watch    # serves it, with Node 22.15 or later
-    stet prove          # proves the claims
-    stet test           # runs the tests, some of them in Chromium
-    stet release        # writes the site to site/dist
+    stet run --watch       # serves it, with Node 22.15 or later
+    stet prove             # proves the claims
+    stet test              # runs the tests, some of them in Chromium
+    stet test --scripts    # also checks screenshots, with Python 3.10 or later
+    stet release           # writes the site to site/dist
 
 ## How it works
 
@@ -29,15 +30,32 @@ In site/src, the rules are in `mandala`, `sweep`, `river` and `pictures`, and th
 - All the pictures together hold exactly the grains that were laid, each with its first color and home.
 - Sweeping never changes how many grains a place has.
 - Every grain starts at the Pouring Steps, never moves upstream, and is at rest after 60 years. One that has settled below the steps stays there.
+- No grain moves more than a fiftieth of the way between two stops in a week, and a traveler is always past the steps and short of its own stop.
 - In heavier rain, a grain ends up at least as far downstream.
+- The stops fill in the order of the pour, and each ends up with at least 750 grains.
+- A caption never says that a place has no sand when it has some.
+- The circle is measured in 36 patches. A picture is never called whole if a patch has no grains, and never called a wedge or ribbons if every patch has a fifth of an even share.
 
-**Only tested:**
+**Where the proofs stop.** They're about the values that the rules work out. They don't cover passing the sliders to the rules, turning a distance into a point on the map, a caption's wording, or anything that's drawn. Nor do they say that the brushes mix the sand, or that the patches are equal and compact, and they assume that a grain's patch can be worked out. All of that is only tested.
 
-- After a brief sweep (up to 8 minutes), the footbridge has only a torn wedge. After a patient one (45 minutes or more), every stop ends up with grains from all over the circle. Both are tried for every such sweep in every strength of rain.
+**Only tested,** for every such sweep in every strength of rain:
+
+- After a brief sweep (up to 8 minutes), the footbridge has only a torn wedge, in every week once there's enough sand to tell.
+- After a patient one (45 minutes or more), every stop ends up with grains from all over the circle, and in no week is it called a wedge or ribbons. Chance can leave one patch thin, so a picture is still called whole if that patch has a tenth of an even share.
+- After any sweep, a full stop that's called whole has no wide gap.
+
+**Only tested,** at chosen settings:
+
+- The page draws what the rules work out. Page tests read back the dots, counts and captions, and compare the drawings with the rules, and the full stack with the original, dot by dot.
 - Sliding back in time retraces the same journeys. The scene is worked out afresh from the three sliders, and page tests compare the drawings before and after.
-- The page draws what the rules work out. Page tests read back the dots, counts and captions, and compare the full stack with the original dot by dot.
-- No two grains have the same home, and travelers stay between the banks.
-- The controls work, including when one interrupts another, and the page fits windows from 320 pixels wide.
+- The wash is made from the shown picture's grains alone, at every place and in a stack.
+- Travelers stay between the banks. That's tried in every strength of rain: on the page at one moment, and in the rules for every lane along the whole river.
+- Dots of each color can be seen in every drawing, and so can the wash, the river and a followed grain's rings. test/seen.py looks for them in screenshots, so plain `stet test` doesn't check this.
+- No two grains have the same home.
+- The controls work, including when one interrupts another.
+- The page fits, and a touched stop's picture is clear of the sliders, in 16 windows from 320 by 300 pixels up. They include phones on their sides.
+
+**Checked as the page runs:** the mandala is laid with exactly 12,800 grains.
 
 ## Stet's parts
 
