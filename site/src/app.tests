@@ -15,6 +15,14 @@ test "a stop can be chosen from the keyboard" {
   expect tab.texts(css("#viewer h2")) == ["Water Mill"]
 }
 
+test "on a phone, tabbing to the sea brings it out from behind the sliders" {
+  tab = open_tab("/")
+  tab.resize(360, 700)
+  tab.press_in("Mangroves", "tab")
+  expect tab.is_focused("Sea")
+  expect not tab.bounding_box("Sea").overlaps(tab.bounding_box(css("[aria-label=Sliders]")))
+}
+
 // Phones both ways up, tablets and desktops, and short windows on each side of the layout's breaks.
 const windows: List<(Int, Int)> = [
   (320, 640), (390, 800), (568, 320), (667, 375), (844, 390), (932, 430),
