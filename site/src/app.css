@@ -22,6 +22,9 @@ header p { flex: 1 1 28rem; max-width: 46rem; color: var(--mist) }
   padding: 1rem var(--margin);
 }
 
+/* The sliders lie over the foot of the window, so whatever is scrolled to must stop above them. */
+.stage :global(*) { scroll-margin-block: 0.5rem var(--sliders-height) }
+
 @media (max-width: 60rem) {
   .stage { grid-template-columns: minmax(0, 40rem); justify-content: center; gap: 0.9rem }
 

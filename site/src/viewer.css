@@ -14,7 +14,7 @@ h2 { font-size: 1.7rem }
 
 .row { justify-content: center }
 .guides { fill: none; stroke: var(--hairline); stroke-width: 4; opacity: 0.7 }
-#picture { cursor: crosshair; scroll-margin-bottom: var(--sliders-height) }
+#picture { cursor: crosshair }
 
 @media (max-width: 60rem) {
   section { grid-template-columns: 1.1fr 1fr; gap: 0.4rem 1rem; justify-items: start; text-align: start }
