@@ -8,14 +8,34 @@ pub data Dot { at: Point, color: Color }
 // The dots that are drawn inside the element that `selector` finds, from top to bottom.
 pub fn drawn(tab: BrowserTab, selector: Str) -> List<Dot> {
   var found = List<Dot>()
-  for color in Color.all {
-    for piece in path_of(tab, selector, color).replace("M", "").split_text("h0") {
-      (x, some(y)) = piece.cut(' ') else continue
-      found.push(Dot { at: Point { x: number(x), y: number(y) }, color })
+  for color in Color.all { found.append(dots_in(path_of(tab, selector, color), color)) }
+  in_order(found)
+}
+
+// The dots in an <svg>'s groups, in the order that the browser paints them.
+pub fn painted(tab: BrowserTab, svg: Str) -> List<Dot> {
+  var found = List<Dot>()
+  for group in 1..=tab.count(css("{svg} > g")) {
+    paths = "{svg} > g:nth-of-type({group}) > path"
+    for at in 1..=tab.count(css(paths)) {
+      path = css("{paths}:nth-of-type({at})")
+      classes = tab.attribute(path, "class") else ""
+      color = Color.all.first_where(one => classes.contains(one.name)) else panic("that isn't sand")
+      found.append(dots_in(tab.attribute(path, "d") else "", color))
     }
   }
 
-  in_order(found)
+  found
+}
+
+fn dots_in(path: Str, color: Color) -> List<Dot> {
+  var found = List<Dot>()
+  for piece in path.replace("M", "").split_text("h0") {
+    (x, some(y)) = piece.cut(' ') else continue
+    found.push(Dot { at: Point { x: number(x), y: number(y) }, color })
+  }
+
+  found
 }
 
 fn path_of(tab: BrowserTab, selector: Str, color: Color) -> Text {

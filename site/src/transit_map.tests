@@ -1,5 +1,6 @@
 import test_tabs { BrowserTab, css, open_tab }
-import ./reading { counts, drawn, in_order, number, roundel, slide_to_year }
+import ./pattern { Color }
+import ./reading { counts, drawn, in_order, number, painted, roundel, slide_to_year }
 
 with test_tabs
 
@@ -32,6 +33,37 @@ test "the grains on the line are the travelers, color for color" {
 
 fn stroke_width(tab: BrowserTab, selector: Str) -> F64 {
   F64(number(tab.attribute(css(selector), "stroke-width") else ""))
+}
+
+// Each color's share of the sand that shows on the river, over its share of the grains that are
+// there. That's 1 for a color that's hidden no more and no less than the others.
+fn prominence(tab: BrowserTab) -> Map<Color, F64> {
+  afloat = painted(tab, "#afloat")
+  reach = stroke_width(tab, "#afloat > g:first-of-type") / 2.0
+
+  // This paints the dots onto points that are 4 apart.
+  var on_top = Map<Point, Color>()
+  steps = (reach / 4.0).ceil().to_int_clamped()
+  for dot in afloat {
+    for across in -steps..=steps {
+      for down in -steps..=steps {
+        point = Point { x: (dot.at.x / 4 + across) * 4, y: (dot.at.y / 4 + down) * 4 }
+        if point.distance_to(dot.at) < reach { on_top[point] = dot.color }
+      }
+    }
+  }
+
+  Map.of(Color.all, color => {
+    seen = F64(on_top.count((_, top) => top == color)) / F64(on_top.size)
+    (color, seen * F64(afloat.size) / F64(afloat.count(dot => dot.color == color)))
+  })
+}
+
+test "a crowded river doesn't turn white" {
+  tab = open_tab("/")
+  tab.type("Rains", "0")
+  slide_to_year(tab, 10)
+  expect prominence(tab).get(:chalk) is some(chalk) and chalk < 1.2
 }
 
 // The middle of the river, as the page has drawn it.
