@@ -66,6 +66,24 @@ test "a crowded river doesn't turn white" {
   expect prominence(tab).get(:chalk) is some(chalk) and chalk < 1.2
 }
 
+test "in any rains, each color shows on the river about as much as it's there" {
+  set_time_limit(240s)
+  tab = open_tab("/")
+  tab.type("Sweeping", each("3", "60"))
+  for rain in 0..=river.heaviest_rain {
+    tab.type("Rains", "{rain}")
+    for year in [4, 8, 14] {
+      slide_to_year(tab, year)
+      afloat = roundel(tab, "Travelers")
+      for color, share in prominence(tab) {
+        // The fewer grains a color has, the more it's down to chance how many lie on top.
+        grains = F64(afloat.count(dot => dot.color == color))
+        expect (share - 1.0).abs() < 4.0 / grains.sqrt()
+      }
+    }
+  }
+}
+
 // The middle of the river, as the page has drawn it.
 fn midstream(tab: BrowserTab) -> List<(F64, F64)> {
   points = tab.attribute(css(".water"), "points") else panic("there's no river")
