@@ -38,7 +38,15 @@ fn dots_in(path: Str, color: Color) -> List<Dot> {
   found
 }
 
+// If the drawing is in layers, this joins their paths.
 fn path_of(tab: BrowserTab, selector: Str, color: Color) -> Text {
+  layers = tab.count(css("{selector} > g > path.{color.name}"))
+  if layers > 1 {
+    return List
+      .filled_by(layers, at => path_of(tab, "{selector} > g:nth-of-type({at + 1})", color))
+      .join("")
+  }
+
   tab.attribute(css("{selector} path.{color.name}"), "d") else panic("there's no path")
 }
 

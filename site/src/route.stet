@@ -88,11 +88,22 @@ pub fn Line.position(self, spot: Spot, distance: Int, rain: Rain) -> Point {
   rounded(marker.x + lane * marker.bank_x, marker.y + lane * marker.bank_y)
 }
 
-pub fn Line.afloat(self, travelers: Picture, journeys: Timetable, rain: Rain, week: Week) -> Dots {
-  var floating = Dots()
+// Dots are painted a color at a time, so in a crowd the last color would hide the rest. Dealing the
+// travelers into layers gives each color its turn on top.
+const layer_count = 12
+
+pub fn Line.afloat(
+  self,
+  travelers: Picture,
+  journeys: Timetable,
+  rain: Rain,
+  week: Week,
+) -> List<Dots> {
+  var layers = List.filled(layer_count, Dots())
   for i, spot in travelers.spots {
-    floating.add(@position(spot, journeys[spot].distance(week), rain), travelers.grains[i].color)
+    at = @position(spot, journeys[spot].distance(week), rain)
+    layers[spot % layer_count].add(at, travelers.grains[i].color)
   }
 
-  floating
+  layers
 }

@@ -13,9 +13,11 @@ pub view Disc(label: Str, children: view()) {
   </svg>
 }
 
-pub view Sand(dots: Dots, width: Int = grain_width) {
+pub view Sand(dots: Dots, width: Int = grain_width, is_reversed: Bool = false) {
+  live colors: List<Color> = if is_reversed { Color.all.reversed() } else { Color.all }
+
   <g stroke-width={width} stroke-linecap="round" fill="none">
-    for color in Color.all {
+    for color in @colors {
       <path class="{color.name}" d={dots.path(color)}/>
     }
   </g>

@@ -18,6 +18,7 @@ pub view TransitMap() {
   live line = Line()
   live outline = @line.outline()
   live travelers = pictures.find(scene.gallery, :traveling)
+  live afloat = @line.afloat(@travelers, scene.journeys, scene.rain, scene.week)
 
   <section id="map" aria-label="The river">
     <svg viewBox="0 0 {map_width} {map_height}" aria-hidden="true">
@@ -26,7 +27,10 @@ pub view TransitMap() {
       <polyline class="water" points={@outline} stroke-width={route.river_width(scene.rain)}/>
     </svg>
     <svg id="afloat" viewBox="0 0 {map_width} {map_height}" aria-hidden="true">
-      <Sand dots={@line.afloat(@travelers, scene.journeys, scene.rain, scene.week)} width={12}/>
+      // Every other layer is painted in reverse, so that no color is uppermost in them all.
+      for i, layer in @afloat key i {
+        <Sand dots={layer} width={12} is_reversed={i % 2 == 1}/>
+      }
     </svg>
     for i, picture in scene.gallery key i { <Station picture={picture}/> }
     // This ring is drawn last, so that it still shows while its grain passes under a roundel.

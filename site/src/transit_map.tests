@@ -35,11 +35,17 @@ fn stroke_width(tab: BrowserTab, selector: Str) -> F64 {
   F64(number(tab.attribute(css(selector), "stroke-width") else ""))
 }
 
+fn traveler_width(tab: BrowserTab) -> F64 {
+  width = stroke_width(tab, "#afloat > g:first-of-type")
+  expect tab.count(css("#afloat > g:not([stroke-width='{width.to_fixed(0)}'])")) == 0
+  width
+}
+
 // Each color's share of the sand that shows on the river, over its share of the grains that are
 // there. That's 1 for a color that's hidden no more and no less than the others.
 fn prominence(tab: BrowserTab) -> Map<Color, F64> {
   afloat = painted(tab, "#afloat")
-  reach = stroke_width(tab, "#afloat > g:first-of-type") / 2.0
+  reach = traveler_width(tab) / 2.0
 
   // This paints the dots onto points that are 4 apart.
   var on_top = Map<Point, Color>()
@@ -70,6 +76,7 @@ test "in any rains, each color shows on the river about as much as it's there" {
   set_time_limit(240s)
   tab = open_tab("/")
   tab.type("Sweeping", each("3", "60"))
+  var shares = Map<Color, List<F64>>()
   for rain in 0..=river.heaviest_rain {
     tab.type("Rains", "{rain}")
     for year in [4, 8, 14] {
@@ -78,10 +85,14 @@ test "in any rains, each color shows on the river about as much as it's there" {
       for color, share in prominence(tab) {
         // The fewer grains a color has, the more it's down to chance how many lie on top.
         grains = F64(afloat.count(dot => dot.color == color))
-        expect (share - 1.0).abs() < 4.0 / grains.sqrt()
+        expect (share - 1.0).abs() < 6.0 / grains.sqrt()
+        shares.get_or_insert(color, []).push(share)
       }
     }
   }
+
+  // Chance evens out over the scenes, and a bias doesn't.
+  for _, all in shares { expect 0.9 < all.sum() / F64(all.size) < 1.1 }
 }
 
 // The middle of the river, as the page has drawn it.
@@ -113,7 +124,7 @@ test "in any rains, the travelers spread out to the banks that are drawn, and st
     line = midstream(tab)
     furthest = drawn(tab, "#afloat").map(dot => distance_from(line, dot.at)).max()
       else panic("nothing is afloat")
-    room = (stroke_width(tab, ".water") - stroke_width(tab, "#afloat g")) / 2.0
+    room = (stroke_width(tab, ".water") - traveler_width(tab)) / 2.0
     expect room - 12.0 < furthest < room
     expect stroke_width(tab, ".banks") > stroke_width(tab, ".water")
     expect tab.attribute(css(".banks"), "points") == tab.attribute(css(".water"), "points")
