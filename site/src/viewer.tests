@@ -83,6 +83,21 @@ test "a patch that's thin by chance doesn't turn the whole into ribbons" {
   expect says(tab, "The whole mandala, faintly.")
 }
 
+test "the footbridge's caption makes up its mind just once as the years pass" {
+  set_time_limit(120s)
+  tab = open_tab("/")
+  tab.type("Sweeping", each("11", "27"))
+  var said = List<Text>()
+  for year in 0..=60 {
+    slide_to_year(tab, year)
+    caption = tab.texts(css(".caption"))[0]
+    if said.last() != caption { said.push(caption) }
+  }
+
+  // No sand, then too soon to say, and then what it shows.
+  expect said.size == 3
+}
+
 test "the swept circle lights the scoop that the picture's grains came from" {
   tab = open_tab("/")
   slide_to_year(tab, 60)
