@@ -1,8 +1,8 @@
 // The caption under a picture, which is chosen by what the picture really shows.
 import ./likeness { Likeness }
-import ./mandala { grain_count }
-import ./pictures { Picture, Timetable }
-import ./river { Place }
+import ./mandala { Board, grain_count }
+import ./pictures { Picture, Timetable, picture_of }
+import ./river { Place, last_week }
 import ./words
 
 pub type Sight =
@@ -13,15 +13,26 @@ pub type Sight =
   | growing_stack
   | full_stack
 
-pub fn sight(picture: Picture, journeys: Timetable) -> Sight {
+pub fn sight(picture: Picture, sand: Board, journeys: Timetable) -> Sight {
   // A caption never says that there's no sand over a picture that has some.
   claim if result is :still_water | :settled(:empty) { picture.grains.is_empty() }
   claim (result is :travelers | :still_water) == (picture.place == :traveling)
 
+  // A picture is never called whole while a part of the circle is missing from it.
+  claim if result == :settled(:whole) { likeness.reaches_every_patch(picture.grains) }
+
+  // Nor is a stop said to have gaps when every part will get even a fifth of its share.
+  claim if result is :settled(:wedge | :ribbons) {
+    likeness.has_a_thin_patch(picture_of(picture.place, sand, journeys, last_week).grains)
+  }
+
   match picture.place {
     :traveling => if picture.grains.is_empty() { :still_water } else { :travelers }
     :resting(:steps) if picture.spots.any(spot => journeys[spot].stop != :steps) => :poured_heap
-    :resting(_) => :settled(likeness.judge(picture))
+    :resting(_) => {
+      shape = likeness.shape_of(picture_of(picture.place, sand, journeys, last_week))
+      :settled(likeness.judge(picture.grains, shape))
+    }
   }
 }
 

@@ -1,42 +1,55 @@
 // Measures what a picture looks like, so that its caption can describe what is really there.
-import ./geometry { Point, origin }
+import ./geometry { origin }
 import ./mandala { Grain, grain_count, radius }
 import ./pictures { Picture }
 
 pub type Likeness = empty | sparse | wedge | ribbons | whole
+pub type Shape = Likeness where it is :wedge | :ribbons | :whole
 
 // The circle is cut into patches of equal area, by slices and by bands.
 const slices = 12
 const bands = 3
 const patch_count = slices * bands
 
-// It takes some grains to show a shape, and more to tell a true gap from one that's left by chance.
+// It takes some grains to show a shape.
 const fewest_to_judge = 150
-const fewest_to_trust_a_gap = 500
 
 // A grain this many turns outside a wedge still reads as part of its torn edge.
 const torn_edge = 0.04
 
-pub fn judge(picture: Picture) -> Likeness {
-  claim (result == :empty) == picture.grains.is_empty()
+// A stop's shape is taken from all the grains that it ends up with. Those that have come so far
+// would tip it one way and then the other, by chance.
+pub fn shape_of(full: Picture) -> Shape {
+  claim if result != :whole { has_a_thin_patch(full.grains) }
 
-  // A picture is never called whole while a part of the circle is missing from it.
-  claim if result == :whole {
-    every patch in 0..patch_count { grains_in(patch, picture.grains) > 0 }
-  }
+  if is_whole(full.grains) { return :whole }
+  if is_wedge(full) { :wedge } else { :ribbons }
+}
 
-  // Nor is it said to have gaps when every part has even a fifth of its share.
-  claim if result is :wedge | :ribbons {
-    any patch in 0..patch_count {
-      5 * patch_count * grains_in(patch, picture.grains) < picture.grains.size
-    }
-  }
+// Gives the stop's shape, once the grains that have arrived are enough to show it.
+pub fn judge(arrived: [Grain], shape: Shape) -> Likeness {
+  claim (result == :empty) == arrived.is_empty()
+  claim if result == :whole { reaches_every_patch(arrived) }
 
-  if picture.grains.is_empty() { return :empty }
-  if picture.grains.size < fewest_to_judge { return :sparse }
-  if is_whole(picture.grains) { return :whole }
-  if is_wedge(picture) { return :wedge }
-  if picture.grains.size < fewest_to_trust_a_gap { :sparse } else { :ribbons }
+  if arrived.is_empty() { return :empty }
+  if arrived.size < fewest_to_judge { return :sparse }
+  if shape == :whole and tally(arrived).has(0) { :sparse } else { shape }
+}
+
+pub proof fn more_grains_keep_a_verdict(fewer: [Grain], more: [Grain], shape: Shape) {
+  require fewer.size <= more.size, every grain in fewer { more.has(grain) }
+  claim if judge(fewer, shape) == shape { judge(more, shape) == shape }
+
+  prove every patch in 0..patch_count { grains_in(patch, fewer) == 0 or grains_in(patch, more) > 0 }
+}
+
+pub spec fn reaches_every_patch(grains: [Grain]) -> Bool {
+  every patch in 0..patch_count { grains_in(patch, grains) > 0 }
+}
+
+pub spec fn has_a_thin_patch(grains: [Grain]) -> Bool {
+  grains.is_empty()
+    or any patch in 0..patch_count { 5 * patch_count * grains_in(patch, grains) < grains.size }
 }
 
 // How thickly the grains lie in the part of the circle that they reach. The original's is 1.
@@ -56,7 +69,7 @@ fn is_whole(grains: [Grain]) -> Bool {
 fn is_thin(found: Int, total: Int) -> Bool { found == 0 or 5 * found * patch_count < total }
 
 spec fn grains_in(patch: Int, grains: [Grain]) -> Int {
-  grains.count(grain => patch_of(grain.home) == patch)
+  grains.count(grain => patch_of(grain) == patch)
 }
 
 fn tally(grains: [Grain]) -> List<Int> {
@@ -64,13 +77,16 @@ fn tally(grains: [Grain]) -> List<Int> {
   claim every patch in 0..patch_count { result[patch] == grains_in(patch, grains) }
 
   var patches = List.filled(patch_count, 0)
-  for grain in grains { patches[patch_of(grain.home)] += 1 }
+  for grain in grains { patches[patch_of(grain)] += 1 }
   patches
 }
 
 // This runs for each grain in each frame, so it works out no angle. A quarter is cut at 30 and 60
 // degrees, where the square of one coordinate is three times the square of the other.
-fn patch_of(home: Point) -> Int {
+fn patch_of(grain: Grain) -> Int {
+  claim 0 <= result < patch_count
+
+  home = grain.home
   (x_squared, y_squared) = (home.x * home.x, home.y * home.y)
   band = (x_squared + y_squared) * bands / (radius * radius)
   quarter = 2 * Int(home.x < 0) + Int(home.y < 0)

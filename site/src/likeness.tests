@@ -1,3 +1,4 @@
+import ./geometry { Point }
 import ./mandala { Board }
 import ./pictures { Timetable }
 import ./river { Stop, heaviest_rain, last_week }
@@ -14,23 +15,25 @@ fn picture_where(keep: fn(Int, Grain) -> Bool) -> Picture {
   picture
 }
 
+fn judge_full(picture: Picture) -> Likeness { judge(picture.grains, shape_of(picture)) }
+
 test "pictures made by hand are judged as a person would judge them" {
-  expect judge(picture_where((_, _) => false)) == :empty
-  expect judge(picture_where((spot, _) => spot % 100 == 0)) == :sparse
-  expect judge(picture_where((spot, _) => spot < 2000)) == :wedge
-  expect judge(picture_where((_, grain) => grain.home.y.abs() < 200)) == :ribbons
-  expect judge(picture_where((spot, _) => spot % 10 == 0)) == :whole
+  expect judge_full(picture_where((_, _) => false)) == :empty
+  expect judge_full(picture_where((spot, _) => spot % 100 == 0)) == :sparse
+  expect judge_full(picture_where((spot, _) => spot < 2000)) == :wedge
+  expect judge_full(picture_where((_, grain) => grain.home.y.abs() < 200)) == :ribbons
+  expect judge_full(picture_where((spot, _) => spot % 10 == 0)) == :whole
 }
 
 test "a wedge with strays all over is not a whole, and nor is a ring" {
-  expect judge(picture_where((spot, _) => spot < 4000 or spot % 40 == 0)) == :wedge
-  expect judge(picture_where((_, grain) => origin.distance_to(grain.home) > 700.0)) == :ribbons
+  expect judge_full(picture_where((spot, _) => spot < 4000 or spot % 40 == 0)) == :wedge
+  expect judge_full(picture_where((_, grain) => origin.distance_to(grain.home) > 700.0)) == :ribbons
 }
 
 test "the patches are equal in area, and each is one small part of the circle" {
   original = mandala.lay()
   for patch in 0..patch_count {
-    homes = original.map(grain => grain.home).filter(home => patch_of(home) == patch)
+    homes = original.filter(grain => patch_of(grain) == patch).map(grain => grain.home)
     expect 335 < homes.size < 375
     expect homes.all(home => home.distance_to(homes[0]) < 600.0)
   }
@@ -40,17 +43,17 @@ test "the patches are equal in area, and each is one small part of the circle" {
 fn picture_with_patches(first_few: [Int]) -> Picture {
   var found = List.filled(patch_count, 0)
   picture_where((_, grain) => {
-    patch = patch_of(grain.home)
+    patch = patch_of(grain)
     found[patch] += 1
     found[patch] <= (first_few.get(patch) else 40)
   })
 }
 
 test "one thin patch is no gap, but two are, and so is one that's nearly bare" {
-  expect judge(picture_with_patches([8, 8, 8])) == :whole
-  expect judge(picture_with_patches([4])) == :whole
-  expect judge(picture_with_patches([7, 7])) == :ribbons
-  expect judge(picture_with_patches([3])) == :ribbons
+  expect judge_full(picture_with_patches([8, 8, 8])) == :whole
+  expect judge_full(picture_with_patches([4])) == :whole
+  expect judge_full(picture_with_patches([7, 7])) == :ribbons
+  expect judge_full(picture_with_patches([3])) == :ribbons
 }
 
 test "after any brief sweep, in any rains, the footbridge never has more than a torn wedge" {
@@ -64,7 +67,7 @@ test "after any brief sweep, in any rains, the footbridge never has more than a 
       expect verdicts_while_filling(:footbridge, sand, journeys) == [:empty, :sparse, :wedge]
 
       picture = pictures.picture_of(:resting(:footbridge), sand, journeys, last_week)
-      expect judge(picture) == :wedge
+      expect judge_full(picture) == :wedge
       expect widest_gap(picture.grains) > 600.0
     }
   }
@@ -80,7 +83,7 @@ test "after any patient sweep, in any rains, every stop ends up with the whole" 
       sand = sweep.swept(original, strokes[..minutes])
       for stop in Stop.all {
         picture = pictures.picture_of(:resting(stop), sand, journeys, last_week)
-        expect judge(picture) == :whole
+        expect judge_full(picture) == :whole
         expect not tally(picture.grains).any(found => is_thin(found, picture.grains.size))
         expect widest_gap(picture.grains) < 200.0
       }
@@ -114,7 +117,7 @@ test "after any sweep at all, a full stop is called whole only if it has no wide
     sand = sweep.swept(original, strokes[..minutes])
     for journeys in timetables {
       for picture in pictures.take_all(sand, journeys, last_week)[..Stop.all.size] {
-        verdict = judge(picture)
+        verdict = judge_full(picture)
         expect verdict is :wedge | :ribbons | :whole
         if minutes == 0 { expect verdict == :wedge }
         if verdict == :whole {
@@ -129,9 +132,10 @@ test "after any sweep at all, a full stop is called whole only if it has no wide
 // so this judges each one in which a grain arrives.
 fn verdicts_while_filling(stop: Stop, sand: Board, journeys: Timetable) -> List<Likeness> {
   full = pictures.picture_of(:resting(stop), sand, journeys, last_week)
+  shape = shape_of(full)
   arrivals = full.spots.sorted_by(spot => journeys[spot].arrives)
   var picture = pictures.picture_of(:resting(stop), sand, journeys, 0)
-  var verdicts: List<Likeness> = [judge(picture)]
+  var verdicts: List<Likeness> = [judge(picture.grains, shape)]
   for i, spot in arrivals {
     at = picture.spots.partition_point(other => other < spot)
     picture.spots.insert(at, spot)
@@ -140,7 +144,7 @@ fn verdicts_while_filling(stop: Stop, sand: Board, journeys: Timetable) -> List<
       continue
     }
 
-    verdict = judge(picture)
+    verdict = judge(picture.grains, shape)
     if verdicts.last() != verdict { verdicts.push(verdict) }
   }
 

@@ -24,7 +24,7 @@ pub live spots = @shown.flat_map(picture => picture.spots)
 pub live grains = pictures.laid_together(@shown)
 
 pub live sight: Sight = if not @is_stacking {
-  captions.sight(@shown[0], scene.journeys)
+  captions.sight(@shown[0], scene.sand, scene.journeys)
 } else if @stacked < places.size {
   :growing_stack
 } else {

@@ -9,6 +9,9 @@ const ring_count = 64
 
 // `home` is where the grain was laid. It goes with the grain wherever that's swept or carried.
 pub data Grain { home: Point, color: Color }
+  where -radius < home.x < radius
+    and -radius < home.y < radius
+    and home.x * home.x + home.y * home.y < radius * radius
 
 // The board has a spot for each grain. Spots are numbered in the order that they're scooped up and
 // poured, which is clockwise from the top, so a run of spots is a wedge.

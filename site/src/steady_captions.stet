@@ -2,7 +2,8 @@
 import ./captions { sight }
 import ./mandala { Board }
 import ./pictures { Timetable, picture_of }
-import ./river { Stop, Week }
+import ./river { Stop, Week, last_week }
+import ./likeness
 
 // Once a caption has said what a stop shows, it says the same in every later week.
 pub proof fn a_verdict_is_never_taken_back(
@@ -16,7 +17,17 @@ pub proof fn a_verdict_is_never_taken_back(
 
   spec first = picture_of(:resting(stop), sand, journeys, earlier)
   spec second = picture_of(:resting(stop), sand, journeys, later)
-  claim if sight(first, journeys) is :settled(:wedge | :ribbons | :whole) {
-    sight(second, journeys) == sight(first, journeys)
+  claim if sight(first, sand, journeys) is :settled(:wedge | :ribbons | :whole) {
+    sight(second, sand, journeys) == sight(first, sand, journeys)
+  }
+
+  if stop == :steps {
+    if sight(first, sand, journeys) != :poured_heap { prove first.spots == second.spots }
+  } else {
+    prove first.spots.size <= second.spots.size
+    prove every spot in first.spots { second.spots.has(spot) }
+    prove every grain in first.grains { second.grains.has(grain) }
+    spec shape = likeness.shape_of(picture_of(:resting(stop), sand, journeys, last_week))
+    likeness.more_grains_keep_a_verdict(first.grains, second.grains, shape)
   }
 }
