@@ -1,5 +1,5 @@
 import test_tabs { BrowserTab, css, open_tab, wait }
-import ./geometry { origin }
+import ./geometry { Point, origin }
 import ./reading { Dot, counts, drawn, in_order, roundel, slide_to_year }
 
 with test_tabs
@@ -81,6 +81,16 @@ test "a patch that's thin by chance doesn't turn the whole into ribbons" {
   slide_to_year(tab, 24)
   tab.click("Little Sandbar")
   expect says(tab, "The whole mandala, faintly.")
+}
+
+test "a picture with a bite out of its rim isn't called whole" {
+  tab = open_tab("/")
+  tab.type("Sweeping", "34")
+  tab.type("Rains", "7")
+  slide_to_year(tab, 60)
+  tab.click("Ferry Landing")
+  expect drawn(tab, "#picture").all(dot => dot.at.distance_to(Point { x: -200, y: -960 }) > 290.0)
+  expect says(tab, "there are still gaps")
 }
 
 test "the footbridge's caption makes up its mind just once as the years pass" {
