@@ -1,4 +1,5 @@
 // The caption under a picture, which is chosen by what the picture really shows.
+import ./gaps
 import ./likeness { Likeness }
 import ./mandala { Board, grain_count }
 import ./pictures { Picture, Timetable, picture_of }
@@ -19,7 +20,9 @@ pub fn sight(picture: Picture, sand: Board, journeys: Timetable) -> Sight {
   claim (result is :travelers | :still_water) == (picture.place == :traveling)
 
   // A picture is never called whole while a part of the circle is missing from it.
-  claim if result == :settled(:whole) { likeness.reaches_every_patch(picture.grains) }
+  claim if result == :settled(:whole) {
+    likeness.reaches_every_patch(picture.grains) and gaps.has_none(picture.grains)
+  }
 
   // Nor is a stop said to have gaps when every part will get even a fifth of its share.
   claim if result is :settled(:wedge | :ribbons) {

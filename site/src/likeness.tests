@@ -155,12 +155,16 @@ fn verdicts_while_filling(stop: Stop, sand: Board, journeys: Timetable) -> List<
 // A second opinion, which knows nothing of patches: how far from any grain one can get.
 fn widest_gap(grains: [Grain]) -> F64 {
   var widest = 0.0
-  for x in -900..=900 by 150 {
-    for y in -900..=900 by 150 {
+  for x in -1000..=1000 by 50 {
+    for y in -1000..=1000 by 50 {
       point = Point { x, y }
-      if origin.distance_to(point) > 900.0 { continue }
+      if origin.distance_to(point) >= 1000.0 { continue }
       var nearest = F64.infinity()
-      for grain in grains { nearest = min(nearest, point.distance_to(grain.home)) }
+      for grain in grains {
+        nearest = min(nearest, point.distance_to(grain.home))
+        if nearest <= widest { break }
+      }
+
       widest = max(widest, nearest)
     }
   }
