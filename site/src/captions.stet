@@ -24,10 +24,14 @@ pub fn sight(picture: Picture, sand: Board, journeys: Timetable) -> Sight {
     likeness.reaches_every_patch(picture.grains) and gaps.has_none(picture.grains)
   }
 
-  // Nor is a stop said to have gaps when every part will get even a fifth of its share.
+  // Nor is a stop said to have gaps if it ends up with none, and with no thin patch.
+  spec full = picture_of(picture.place, sand, journeys, last_week).grains
   claim if result is :settled(:wedge | :ribbons) {
-    likeness.has_a_thin_patch(picture_of(picture.place, sand, journeys, last_week).grains)
+    likeness.has_a_thin_patch(full) or not gaps.has_none(full)
   }
+
+  // The page makes up its mind by the time that all of a stop's sand is there.
+  claim if picture.grains == full and full.size >= 750 { result != :settled(:sparse) }
 
   match picture.place {
     :traveling => if picture.grains.is_empty() { :still_water } else { :travelers }

@@ -1,4 +1,5 @@
 // Measures what a picture looks like, so that its caption can describe what is really there.
+import ./gaps
 import ./geometry { origin }
 import ./mandala { Grain, grain_count, radius }
 import ./pictures { Picture }
@@ -20,20 +21,23 @@ const torn_edge = 0.04
 // A stop's shape is taken from all the grains that it ends up with. Those that have come so far
 // would tip it one way and then the other, by chance.
 pub fn shape_of(full: Picture) -> Shape {
-  claim if result != :whole { has_a_thin_patch(full.grains) }
+  claim if result != :whole {
+    has_a_thin_patch(full.grains) or not gaps.has_none(full.grains)
+  }
 
-  if is_whole(full.grains) { return :whole }
+  if is_even(full.grains) and not gaps.found_in(full.grains) { return :whole }
   if is_wedge(full) { :wedge } else { :ribbons }
 }
 
 // Gives the stop's shape, once the grains that have arrived are enough to show it.
 pub fn judge(arrived: [Grain], shape: Shape) -> Likeness {
   claim (result == :empty) == arrived.is_empty()
-  claim if result == :whole { reaches_every_patch(arrived) }
+  claim if result == :whole { reaches_every_patch(arrived) and gaps.has_none(arrived) }
 
   if arrived.is_empty() { return :empty }
   if arrived.size < fewest_to_judge { return :sparse }
-  if shape == :whole and tally(arrived).has(0) { :sparse } else { shape }
+  if shape == :whole and (tally(arrived).has(0) or gaps.found_in(arrived)) { return :sparse }
+  shape
 }
 
 pub proof fn more_grains_keep_a_verdict(fewer: [Grain], more: [Grain], shape: Shape) {
@@ -58,8 +62,8 @@ pub fn density(grains: [Grain]) -> F64 {
   F64(grains.size * patch_count) / F64(grain_count * max(reached, 1))
 }
 
-// Chance can leave one patch thin in the best mixed sand. That's no gap unless it's nearly bare.
-fn is_whole(grains: [Grain]) -> Bool {
+// Chance can leave one patch thin in the best mixed sand. That passes unless it's nearly bare.
+fn is_even(grains: [Grain]) -> Bool {
   patches = tally(grains)
   patches.count(found => is_thin(found, grains.size)) <= 1
     and not patches.any(found => is_thin(2 * found, grains.size))

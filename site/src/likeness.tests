@@ -39,13 +39,15 @@ test "the patches are equal in area, and each is one small part of the circle" {
   }
 }
 
-// A picture with 40 grains in each patch, except for the first few.
+// A picture with 40 grains spread over each patch, except for the first few.
 fn picture_with_patches(first_few: [Int]) -> Picture {
+  sizes = tally(mandala.lay())
   var found = List.filled(patch_count, 0)
   picture_where((_, grain) => {
     patch = patch_of(grain)
     found[patch] += 1
-    found[patch] <= (first_few.get(patch) else 40)
+    wanted = first_few.get(patch) else 40
+    found[patch] * wanted % sizes[patch] < wanted
   })
 }
 
@@ -108,6 +110,23 @@ test "after a patient sweep, no stop is called a wedge or ribbons while it fills
   }
 }
 
+test "after a patient sweep, a stop is called whole by the time that it has 750 grains" {
+  set_time_limit(120s)
+  original = mandala.lay()
+  strokes = sweep.plan(original)
+  for rain in 0..=heaviest_rain {
+    journeys = pictures.timetable(rain)
+    for minutes in sweep.shortest_patient..=sweep.longest {
+      sand = sweep.swept(original, strokes[..minutes])
+      for stop in Stop.all[1..] {
+        full = pictures.picture_of(:resting(stop), sand, journeys, last_week)
+        first = full.spots.sorted_by(spot => journeys[spot].arrives)[..750]
+        expect judge(first.map(spot => sand[spot]), shape_of(full)) == :whole
+      }
+    }
+  }
+}
+
 test "after any sweep at all, a full stop is called whole only if it has no wide gap" {
   set_time_limit(120s)
   original = mandala.lay()
@@ -144,6 +163,8 @@ fn verdicts_while_filling(stop: Stop, sand: Board, journeys: Timetable) -> List<
       continue
     }
 
+    // It's proved that a verdict is never taken back.
+    if verdicts.last() is some(:wedge | :ribbons | :whole) { continue }
     verdict = judge(picture.grains, shape)
     if verdicts.last() != verdict { verdicts.push(verdict) }
   }
