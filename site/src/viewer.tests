@@ -93,6 +93,18 @@ test "a picture with a bite out of its rim isn't called whole" {
   expect says(tab, "there are still gaps")
 }
 
+test "one whole stop isn't taken to mean that every scoop is mixed" {
+  tab = open_tab("/")
+  tab.type("Sweeping", "28")
+  slide_to_year(tab, 60)
+  expect says(tab, "there are still gaps")
+  tab.click("Ferry Landing")
+  expect says(tab, "The whole mandala") and not says(tab, "any one scoop")
+
+  tab.type("Sweeping", "45")
+  expect says(tab, "any one scoop")
+}
+
 test "the footbridge's caption makes up its mind just once as the years pass" {
   set_time_limit(120s)
   tab = open_tab("/")
