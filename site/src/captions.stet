@@ -43,17 +43,19 @@ pub fn sight(picture: Picture, sand: Board, journeys: Timetable) -> Sight {
   }
 }
 
-pub table caption(seen: Sight) -> Str {
-  :poured_heap       => "The sand lies where it was poured. The river lifts it a scoop at a time, and will leave only what has lodged between the stones."
-  :travelers         => "These grains are between stops. Most ride the current, and a few creep along the bed for decades. The whole isn't complete without them."
-  :still_water       => "Nothing is afloat just now. Every grain is resting at a stop."
-  :settled(:empty)   => "No sand has settled here yet. The river is in no hurry."
-  :settled(:sparse)  => "Grains are still arriving, and it's too soon to say what they'll show."
-  :settled(:wedge)   => "Only a torn wedge. Grains that lay side by side were scooped up together, so they set out together and settled together."
-  :settled(:ribbons) => "Each stroke stretches the sand into ribbons and folds them over. One scoop now cuts across many of them, but there are still gaps."
-  :settled(:whole)   => "The whole mandala, faintly. The brushes have parted the grains from their neighbors, so any one scoop holds a little of everywhere."
-  :growing_stack     => "One picture is laid over another. No two have a grain in the same place, so each fills gaps that the others left."
-  :full_stack        => "Every grain is somewhere. With the travelers, the pictures make the original exactly. Move any slider, and this one won't change."
+// Only a patient sweep is sure to have mixed every scoop.
+pub table caption(seen: Sight, is_patient: Bool) -> Str {
+  :poured_heap       | _     => "The sand lies where it was poured. The river lifts it a scoop at a time, and will leave only what has lodged between the stones."
+  :travelers         | _     => "These grains are between stops. Most ride the current, and a few creep along the bed for decades. The whole isn't complete without them."
+  :still_water       | _     => "Nothing is afloat just now. Every grain is resting at a stop."
+  :settled(:empty)   | _     => "No sand has settled here yet. The river is in no hurry."
+  :settled(:sparse)  | _     => "Grains are still arriving, and it's too soon to say what they'll show."
+  :settled(:wedge)   | _     => "Only a torn wedge. Grains that lay side by side were scooped up together, so they set out together and settled together."
+  :settled(:ribbons) | _     => "Each stroke stretches the sand into ribbons and folds them over. One scoop now cuts across many of them, but there are still gaps."
+  :settled(:whole)   | false => "The whole mandala, faintly. The brushes have folded the ribbons so finely that this scoop already holds a little of everywhere."
+  :settled(:whole)   | true  => "The whole mandala, faintly. The brushes have parted the grains from their neighbors, so any one scoop holds a little of everywhere."
+  :growing_stack     | _     => "One picture is laid over another. No two have a grain in the same place, so each fills gaps that the others left."
+  :full_stack        | _     => "Every grain is somewhere. With the travelers, the pictures make the original exactly. Move any slider, and this one won't change."
 }
 
 pub table Suggestion | label: Str {

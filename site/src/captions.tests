@@ -11,7 +11,8 @@ test "after any sweep, a caption speaks for every scoop only if every stop ends 
     for journeys in timetables {
       stops = pictures.take_all(sand, journeys, last_week)[..Stop.all.size]
       sights = stops.map(picture => sight(picture, sand, journeys))
-      is_said = sights.any(seen => caption(seen).contains("any one scoop"))
+      is_said =
+        sights.any(seen => caption(seen, sweep.is_patient(minutes)).contains("any one scoop"))
       if is_said { expect sights.all(seen => seen == :settled(:whole)) }
       if minutes >= sweep.shortest_patient { expect is_said }
     }

@@ -10,6 +10,8 @@ pub type Minutes = Int where 0 <= it <= longest
 pub const longest_brief = 8
 pub const shortest_patient = 45
 
+pub fn is_patient(minutes: Minutes) -> Bool { minutes >= shortest_patient }
+
 const ring_width = 16.0
 const rings_in_a_stroke = 46
 

@@ -33,7 +33,9 @@ pub view Viewer() {
       </div>
       <Glow dots={@at_home} width={@filling}/>
     </div>
-    <p class="caption" role="status">{captions.caption(looking.sight)}</p>
+    <p class="caption" role="status">
+      {captions.caption(looking.sight, sweep.is_patient(scene.minutes))}
+    </p>
     <div class="row">
       <button class="primary" on.click={take_up(@next)}>{@next.label}</button>
       <button

@@ -17,7 +17,7 @@ pub fn sweeping(minutes: Minutes) -> Text {
   length = "{minutes} min"
   if minutes == 0 { return "Not at all" }
   if minutes <= sweep.longest_brief { return "Brief, {length}" }
-  if minutes < sweep.shortest_patient { "Longer, {length}" } else { "Patient, {length}" }
+  if sweep.is_patient(minutes) { "Patient, {length}" } else { "Longer, {length}" }
 }
 
 pub table rains(rain: Rain) -> Str {
