@@ -107,3 +107,13 @@ test "the button picks a grain from the large picture, or from anywhere if that'
   tab.click("Follow a grain")
   expect tab.texts(css(".station:has(.ring) .name")) == ["Pouring Steps"]
 }
+
+test "the arrow keys move from the followed grain to its neighbor" {
+  tab = open_tab("/")
+  tab.click("Travelers")
+  tab.press_in("Follow a grain", "enter")
+  start = ring(tab, "#viewer")
+  tab.press("tab")
+  tab.press(if start.x < 0 { "right" } else { "left" })
+  expect 0.0 < ring(tab, "#viewer").distance_to(start) < 100.0
+}
