@@ -1,3 +1,4 @@
+import random
 import test_tabs { BrowserTab, css, open_tab }
 import ./reading { Dot, drawn, number, roundel, slide_to_year }
 
@@ -116,4 +117,34 @@ test "the arrow keys move from the followed grain to its neighbor" {
   tab.press("tab")
   tab.press(if start.x < 0 { "right" } else { "left" })
   expect 0.0 < ring(tab, "#viewer").distance_to(start) < 100.0
+}
+
+fn key_toward(from: Point, to: Point) -> Str {
+  (across, down) = (to.x - from.x, to.y - from.y)
+  if across.abs() > down.abs() {
+    return if across > 0 { "right" } else { "left" }
+  }
+
+  if down > 0 { "down" } else { "up" }
+}
+
+test "a grain that can be touched can be reached with the arrow keys too" {
+  set_time_limit(240s)
+  (disc, minutes) = each(("#laid", 3), ("#picture", 3), ("#picture", 20), ("#picture", 60))
+  tab = open_tab("/")
+  tab.type("Sweeping", "{minutes}")
+  dots = drawn(tab, disc)
+  tab.press_in(css(disc), "up")
+
+  var chance = random.new(minutes)
+  for _ in 0..4 {
+    aim = dots[chance.below(dots.size)]
+    for _ in 0..300 {
+      here = ring(tab, disc)
+      if here == aim.at { break }
+      tab.press(key_toward(here, aim.at))
+    }
+
+    expect ring(tab, disc) == aim.at and tab.has_text(css(".story"), "This {aim.color.name} grain")
+  }
 }
