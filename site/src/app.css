@@ -14,6 +14,9 @@ header p { flex: 1 1 28rem; max-width: 46rem; color: var(--mist) }
 /* The map is as large as the window's height allows, and the circles keep in step with it. */
 .stage {
   --map: clamp(26rem, 100dvh - 16rem, 52rem);
+
+  /* In a short window, a disc shrinks to the room that the sliders leave. */
+  --largest-disc: max(8rem, 100svh - var(--sliders-height) - 0.5rem);
   display: grid;
   grid-template-columns: min(var(--map) * 0.41, 18vw) min(var(--map) * 1.04, 45vw) minmax(0, 30rem);
   gap: 2.2vw;

@@ -1,6 +1,6 @@
 // The mandala before and after the brushes.
 import ./dots
-import ./following { Ring, RingAmong }
+import ./following { GrainPicker, Ring, RingAmong }
 import ./looking
 import ./mandala { Spot, grain_count }
 import ./sand { Disc, Overlay, Sand }
@@ -11,12 +11,12 @@ pub view Circle() {
 
   <section aria-label="The circle">
     <figure>
-      <div id="laid" role="presentation" on.click={following.follow_nearest(scene.original, event)}>
+      <GrainPicker id="laid" label="As it was laid" grains={scene.original}>
         <Disc label="The mandala as it was laid: an eight-pointed star in a ring of petals">
           <Sand dots={dots.at_home(scene.original)}/>
           <RingAmong grains={scene.original} radius={60}/>
         </Disc>
-      </div>
+      </GrainPicker>
       <figcaption><h2>"As it was laid"</h2></figcaption>
     </figure>
     <figure>

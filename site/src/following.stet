@@ -1,9 +1,10 @@
 // Following a single grain, which is ringed in each drawing that it's in.
-import ./geometry { Point }
+import ./geometry { Point, origin }
 import ./looking
 import ./mandala { Grain, Spot }
 import ./sand { disc_radius }
 import ./scene
+import ./steering { Arrow }
 import ./story
 
 // A touch that's further than this from every grain follows none.
@@ -15,8 +16,21 @@ pub var grain: Grain? = none
 pub live spot: Spot? =
   @grain.map(followed => Spot(scene.sand.find(followed) else panic("sweeping loses no grain")))
 
-// `touch` is a click on a Disc in which `grains` are drawn at home.
-pub fn follow_nearest(grains: [Grain], touch: PointerEvent) {
+// This goes round a Disc in which `grains` are drawn at home, and lets the visitor choose one.
+pub view GrainPicker(label: Str, grains: List<Grain>, children: view(), ...div) {
+  <div
+    class="picker"
+    role="application"
+    aria-label="{label}. The arrow keys choose a grain."
+    tabindex="0"
+    on.keydown={follow_next(grains, event)}
+    ...
+  >
+    <div role="presentation" on.click={follow_nearest(grains, event)}>children()</div>
+  </div>
+}
+
+fn follow_nearest(grains: [Grain], touch: PointerEvent) {
   scale = F64(2 * disc_radius) / touch.width
   point = geometry.rounded(touch.x * scale - F64(disc_radius), touch.y * scale - F64(disc_radius))
   @grain = grains
@@ -24,7 +38,20 @@ pub fn follow_nearest(grains: [Grain], touch: PointerEvent) {
     .min_by(near => near.home.distance_to(point))
 }
 
-// This is the keyboard's way to touch a grain in the large picture.
+// If none of these grains is being followed, the first press starts from the middle.
+fn follow_next(grains: [Grain], press: KeyEvent) {
+  if press.alt or press.ctrl or press.meta { return }
+  arrow = Arrow.all.first_where(one => one.key == press.key) else return
+  press.prevent_default()
+  chosen = if @grain is some(followed) and grains.has(followed) {
+    steering.next(grains, followed, arrow)
+  } else {
+    grains.min_by(near => near.home.distance_to(origin))
+  }
+
+  if chosen is not none { @grain = chosen }
+}
+
 fn follow_any() {
   choices = if looking.grains.is_empty() { scene.original[..] } else { looking.grains[..] }
   @grain = choices[Random.below(choices.size)]
@@ -44,11 +71,11 @@ pub view RingAmong(grains: List<Grain>, radius: Int) {
 
 pub view Story() {
   <div class="story">
-    <p>
+    <p role="status">
       if (@grain, @spot) is (some(followed), some(start)) {
         {story.tell(followed.color, scene.journeys[start], scene.week)}
       } else {
-        "Each grain has a journey of its own. Touch one in the large picture to follow it."
+        "Each grain has a journey of its own. Touch one in the large picture to follow it, or tab there and use the arrow keys."
       }
     </p>
     <button class="small" on.click={if @grain is none { follow_any() } else { @grain = none }}>

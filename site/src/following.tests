@@ -119,9 +119,22 @@ test "the arrow keys move from the followed grain to its neighbor" {
   expect 0.0 < ring(tab, "#viewer").distance_to(start) < 100.0
 }
 
+test "an arrow keeps the grain where there's none to go to, and leaves shortcuts alone" {
+  tab = open_tab("/")
+  tab.press_in(css("#laid"), "up")
+  start = ring(tab, "#laid")
+  expect start.distance_to(origin) < 20.0
+  tab.press("ctrl+right")
+  expect ring(tab, "#laid") == start
+
+  slide_to_year(tab, 0)
+  tab.press_in(css("#picture"), "left")
+  expect ring(tab, "#laid") == start
+}
+
 fn key_toward(from: Point, to: Point) -> Str {
   (across, down) = (to.x - from.x, to.y - from.y)
-  if across.abs() > down.abs() {
+  if across.abs() > down.abs() or across == down {
     return if across > 0 { "right" } else { "left" }
   }
 

@@ -2,19 +2,13 @@ section { display: grid; gap: 0.8rem; justify-items: center; text-align: center 
 h2 { font-size: 1.7rem }
 .share { margin: 0; color: var(--mist); font-variant-numeric: tabular-nums }
 
-/* In a short window, the picture shrinks to the room that the sliders leave. */
-.plate {
-  position: relative;
-  width: min(100%, var(--map) - 10rem);
-  max-width: max(8rem, 100svh - var(--sliders-height) - 0.5rem);
-}
+.plate { position: relative; width: min(100%, var(--map) - 10rem); max-width: var(--largest-disc) }
 
 /* There's room for the longest caption, so that nothing jumps when it changes. */
 .caption { min-height: 3lh; font: italic 1.08rem / 1.4 var(--font-heading); text-wrap: balance }
 
 .row { justify-content: center }
 .guides { fill: none; stroke: var(--hairline); stroke-width: 4; opacity: 0.7 }
-#picture { cursor: crosshair }
 
 @media (max-width: 60rem) {
   section { grid-template-columns: 1.1fr 1fr; gap: 0.4rem 1rem; justify-items: start; text-align: start }

@@ -2,7 +2,7 @@
 import icons { Icon }
 import ./captions
 import ./dots
-import ./following { RingAmong }
+import ./following { GrainPicker, RingAmong }
 import ./looking
 import ./sand { Disc, Glow, Sand }
 import ./scene
@@ -20,17 +20,13 @@ pub view Viewer() {
       <p class="share">{captions.share(looking.grains.size)}</p>
     </hgroup>
     <div class="plate">
-      <div
-        id="picture"
-        role="presentation"
-        on.click={following.follow_nearest(looking.grains, event)}
-      >
+      <GrainPicker id="picture" label="The large picture" grains={looking.grains}>
         <Disc label="{@title}: its grains, drawn where they first lay">
           <GuideLines/>
           <Sand dots={@at_home} width={(7 * dots.grain_width + @filling) / 8}/>
           <RingAmong grains={looking.grains} radius={46}/>
         </Disc>
-      </div>
+      </GrainPicker>
       <Glow dots={@at_home} width={@filling}/>
     </div>
     <p class="caption" role="status">
