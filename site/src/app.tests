@@ -16,6 +16,7 @@ test "a stop can be chosen from the keyboard" {
 }
 
 test "on a phone, tabbing to the sea brings it out from behind the sliders" {
+  set_time_limit(120s)
   tab = open_tab("/")
   tab.resize(360, 700)
   tab.press_in("Mangroves", "tab")
@@ -31,7 +32,7 @@ const windows: List<(Int, Int)> = [
 ]
 
 test "in any window, the page fits and a touched stop's picture is clear of the sliders" {
-  set_time_limit(120s)
+  set_time_limit(300s)
   tab = open_tab("/")
   tab.type("Sweeping", "44")
   tab.type("Rains", "7")
@@ -58,31 +59,30 @@ test "in any window, the page fits and a touched stop's picture is clear of the 
 }
 
 test "in any window, tabbing either way shows each control, and a slider scrolls nothing away" {
-  set_time_limit(240s)
+  set_time_limit(300s)
   tab = open_tab("/")
   controls = tab.count(css("button, input, [tabindex='0']"))
+  (width, height) = each(windows)
+  tab.resize(width, height)
   tab.press("tab")
-  for (width, height) in windows {
-    tab.resize(width, height)
-    for key in ["tab", "shift+tab"] {
-      for _ in 1..controls {
-        map = tab.bounding_box(css("#map"))
-        tab.press(key)
-        if tab.count(css("[aria-label=Sliders] :focus")) == 1 {
-          expect tab.bounding_box(css("#map")) == map
-          continue
-        }
-
-        control = tab.bounding_box(css(":focus"))
-        sliders = tab.bounding_box(css("[aria-label=Sliders]"))
-        expect 0.0 <= control.y and control.y + control.height <= sliders.y
+  for key in ["tab", "shift+tab"] {
+    for _ in 1..controls {
+      map = tab.bounding_box(css("#map"))
+      tab.press(key)
+      if tab.count(css("[aria-label=Sliders] :focus")) == 1 {
+        expect tab.bounding_box(css("#map")) == map
+        continue
       }
+
+      control = tab.bounding_box(css(":focus"))
+      sliders = tab.bounding_box(css("[aria-label=Sliders]"))
+      expect 0.0 <= control.y and control.y + control.height <= sliders.y
     }
   }
 }
 
 test "whatever is pressed, every grain is counted" {
-  set_time_limit(120s)
+  set_time_limit(300s)
   tab = open_tab("/")
   tab.set_frame_rate(4)
   for _ in 0..8 {

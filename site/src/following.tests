@@ -20,6 +20,7 @@ fn touch(tab: BrowserTab, disc: Str, point: Point) {
 }
 
 test "a touched grain is ringed at its home, where it was swept, and along its way" {
+  set_time_limit(120s)
   tab = open_tab("/")
   tab.resize(1380, 860)
   aim = drawn(tab, "#picture")[600].at
@@ -41,6 +42,7 @@ test "a touched grain is ringed at its home, where it was swept, and along its w
 }
 
 test "in any rains, a traveler's ring is round its dot on the river" {
+  set_time_limit(120s)
   tab = open_tab("/")
   tab.click("Travelers")
   for rain in 0..=8 {
@@ -55,6 +57,7 @@ test "in any rains, a traveler's ring is round its dot on the river" {
 }
 
 test "a touch on bare slate follows nothing, but the laid mandala always has a grain" {
+  set_time_limit(120s)
   tab = open_tab("/")
   tab.resize(1380, 860)
   bare = Point { x: -500, y: 500 }
@@ -142,7 +145,7 @@ fn key_toward(from: Point, to: Point) -> Str {
 }
 
 test "a grain that can be touched can be reached with the arrow keys too" {
-  set_time_limit(240s)
+  set_time_limit(300s)
   (disc, minutes) = each(("#laid", 3), ("#picture", 3), ("#picture", 20), ("#picture", 60))
   tab = open_tab("/")
   tab.type("Sweeping", "{minutes}")

@@ -8,7 +8,7 @@ pub data Dot { at: Point, color: Color }
 // The dots that are drawn inside the element that `selector` finds, from top to bottom.
 pub fn drawn(tab: BrowserTab, selector: Str) -> List<Dot> {
   var found = List<Dot>()
-  for color in Color.all { found.append(dots_in(path_of(tab, selector, color), color)) }
+  for at, path in paths_in(tab, selector) { found.append(dots_in(path, Color.all[at])) }
   in_order(found)
 }
 
@@ -38,15 +38,15 @@ fn dots_in(path: Str, color: Color) -> List<Dot> {
   found
 }
 
-// If the drawing is in layers, this joins their paths.
-fn path_of(tab: BrowserTab, selector: Str, color: Color) -> Text {
-  layers = tab.count(css("{selector} > g > path.{color.name}"))
-  if layers > 1 {
-    return List
-      .filled_by(layers, at => path_of(tab, "{selector} > g:nth-of-type({at + 1})", color))
-      .join("")
-  }
+// Each color's path. If the drawing is in layers, theirs are joined.
+fn paths_in(tab: BrowserTab, selector: Str) -> List<Text> {
+  groups = tab.count(css("{selector} > g[stroke-width]"))
+  var layers = List.filled_by(groups, at => "{selector} > g:nth-of-type({at + 1})")
+  if groups <= 1 { layers = [selector] }
+  Color.all.map(color => layers.map(layer => path_of(tab, layer, color)).join(""))
+}
 
+fn path_of(tab: BrowserTab, selector: Str, color: Color) -> Text {
   tab.attribute(css("{selector} path.{color.name}"), "d") else panic("there's no path")
 }
 
@@ -73,6 +73,6 @@ pub fn slide_to_year(tab: BrowserTab, year: Int) { tab.type("Years", "{year * 52
 pub fn describe(tab: BrowserTab, svg: Str) -> Text {
   box = tab.bounding_box(css(svg))
   view_box = tab.attribute(css(svg), "viewBox") else panic("that isn't a drawing")
-  paths = Color.all.map(color => path_of(tab, svg, color))
+  paths = paths_in(tab, svg)
   "{box.x} {box.y} {box.width},{view_box},{paths.join(",")}"
 }

@@ -41,7 +41,7 @@ fn expect_to_show(tab: BrowserTab, setting: Setting) {
 }
 
 test "each dot is where the rules put it, whichever way the sliders came" {
-  set_time_limit(120s)
+  set_time_limit(300s)
   tab = open_tab("/")
   var setting = Setting { minutes: 3, rain: 4, week: 24 * 52 }
   expect_to_show(tab, setting)

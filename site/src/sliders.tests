@@ -4,6 +4,7 @@ import ./reading { counts, drawn, number, slide_to_year }
 with test_tabs
 
 test "two years pass each second until it's paused, just as the slider would show them" {
+  set_time_limit(120s)
   tab = open_tab("/")
   tab.set_frame_rate(4)
   tab.click("Play")

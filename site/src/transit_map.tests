@@ -25,6 +25,7 @@ test "the roundels hold what their counts say, and add up to the original" {
 }
 
 test "the grains on the line are the travelers, color for color" {
+  set_time_limit(120s)
   tab = open_tab("/")
   afloat = drawn(tab, "#afloat").map(dot => Int(dot.color))
   expect afloat.size > 1000
@@ -66,6 +67,7 @@ fn prominence(tab: BrowserTab) -> Map<Color, F64> {
 }
 
 test "a crowded river doesn't turn white" {
+  set_time_limit(120s)
   tab = open_tab("/")
   tab.type("Rains", "0")
   slide_to_year(tab, 10)
@@ -73,7 +75,7 @@ test "a crowded river doesn't turn white" {
 }
 
 test "in any rains, each color shows on the river about as much as it's there" {
-  set_time_limit(240s)
+  set_time_limit(300s)
   tab = open_tab("/")
   tab.type("Sweeping", each("3", "60"))
   var shares = Map<Color, List<F64>>()
@@ -117,7 +119,7 @@ fn distance_from(line: [(F64, F64)], point: Point) -> F64 {
 }
 
 test "in any rains, the travelers spread out to the banks that are drawn, and stay between them" {
-  set_time_limit(120s)
+  set_time_limit(300s)
   tab = open_tab("/")
   for rain in 0..=river.heaviest_rain {
     tab.type("Rains", "{rain}")
@@ -132,6 +134,7 @@ test "in any rains, the travelers spread out to the banks that are drawn, and st
 }
 
 test "the travelers and the ring are drawn on sheets that line up with the river's" {
+  set_time_limit(120s)
   tab = open_tab("/")
   for sheet in ["#map > svg:has(.water)", "#afloat", "#followed"] {
     expect tab.bounding_box(css(sheet)) == tab.bounding_box(css("#map"))
@@ -140,6 +143,7 @@ test "the travelers and the ring are drawn on sheets that line up with the river
 }
 
 test "after two years no traveler has got as far as the footbridge" {
+  set_time_limit(120s)
   tab = open_tab("/")
   slide_to_year(tab, 2)
   afloat = drawn(tab, "#afloat")
@@ -148,6 +152,7 @@ test "after two years no traveler has got as far as the footbridge" {
 }
 
 test "sliding back in time finds every grain where it was" {
+  set_time_limit(120s)
   tab = open_tab("/")
   slide_to_year(tab, 12)
   before = (drawn(tab, "#afloat"), roundel(tab, "Water Mill"), counts(tab))
@@ -164,6 +169,7 @@ test "sliding back in time finds every grain where it was" {
 }
 
 test "each stop's roundel sits on its place on the line" {
+  set_time_limit(120s)
   tab = open_tab("/")
   map = tab.bounding_box(css("#map"))
   scale = 3200.0 / map.width

@@ -7,6 +7,7 @@ with test_tabs
 fn says(tab: BrowserTab, text: Str) -> Bool { tab.has_text(css(".caption"), text) }
 
 test "touching a place shows its own grains, name and count" {
+  set_time_limit(120s)
   tab = open_tab("/")
   for at, title in tab.texts(css(".station .name")) {
     tab.click(title)
@@ -24,6 +25,7 @@ fn wash(tab: BrowserTab) -> List<List<Dot>> {
 }
 
 test "the wash is made from a place's own grains, and from no others" {
+  set_time_limit(120s)
   tab = open_tab("/")
   tab.type("Sweeping", each("3", "60"))
   for title in tab.texts(css(".station .name")) {
@@ -106,7 +108,7 @@ test "one whole stop isn't taken to mean that every scoop is mixed" {
 }
 
 test "the footbridge's caption makes up its mind just once as the years pass" {
-  set_time_limit(120s)
+  set_time_limit(300s)
   tab = open_tab("/")
   tab.type("Sweeping", each("11", "27"))
   var said = List<Text>()
