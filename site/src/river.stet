@@ -108,6 +108,17 @@ pub proof fn heavier_rain_carries_sand_at_least_as_far(spot: Spot, lighter: Rain
   claim Int(journey(spot, lighter).stop) <= Int(journey(spot, heavier).stop)
 }
 
+// The slider says that heavier rains take more to the sea, sooner.
+pub proof fn heavier_rain_reaches_the_sea_no_later(
+  spot: Spot,
+  lighter: Rain,
+  heavier: Rain,
+  week: Week,
+) {
+  require lighter <= heavier, journey(spot, lighter).place(week) == :resting(:sea)
+  claim journey(spot, heavier).place(week) == :resting(:sea)
+}
+
 // So each stop's sand is one run of the pour, which is a wedge of the swept board.
 pub proof fn stops_fill_in_turn(earlier: Spot, later: Spot, rain: Rain) {
   require earlier <= later
