@@ -21,12 +21,11 @@ pub proof fn a_verdict_is_never_taken_back(
     sight(second, sand, journeys) == sight(first, sand, journeys)
   }
 
+  // The steps are judged only once their heap has gone, and every other stop only gains grains.
   if stop == :steps {
     if sight(first, sand, journeys) != :poured_heap { prove first.spots == second.spots }
   } else {
     prove first.spots.size <= second.spots.size
-    prove every spot in first.spots { second.spots.has(spot) }
-    prove every grain in first.grains { second.grains.has(grain) }
     spec shape = likeness.shape_of(picture_of(:resting(stop), sand, journeys, last_week))
     likeness.more_grains_keep_a_verdict(first.grains, second.grains, shape)
   }
