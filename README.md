@@ -5,7 +5,7 @@ Follow a swept sand mandala down a river drawn as a transit map, and find a fain
 - **Slide** to set how long the brushes sweep, how heavy the rains are and how many years have passed, or press Play.
 - **Touch a stop** to see its grains drawn back where they first lay. The dots are the grains. The soft wash between them takes its colors from those grains alone.
 - **Lay all pictures together** to get the original back.
-- **Touch a grain** to follow it.
+- **Touch a grain** to follow it, in the large picture or the mandala as it was laid. Or tab to either, and use the arrow keys.
 
 It's HTML and SVG, written in Stet. Stet's pages are experimental, and this one has only been tried in Chromium.
 
@@ -19,7 +19,7 @@ It's HTML and SVG, written in Stet. Stet's pages are experimental, and this one 
 
 There are 12,800 grains. The brushes swap them between spots on the board, in round strokes. The board is scooped up clockwise, and the stops fill in turn, so each gets one wedge of the *swept* board. The river never looks at a grain's color or home, so whatever picture a stop holds comes from the mixing.
 
-In site/src, the rules are in `mandala`, `sweep`, `river` and `pictures`, and the main proof is in `nothing_lost`. `likeness` measures a picture to choose its caption. The state is in `scene`, `looking` and `following`, and the views start at `app`.
+In site/src, the rules are in `mandala`, `sweep`, `river` and `pictures`, and the main proof is in `nothing_lost`. `likeness` and `gaps` choose a stop's caption, from all the grains that it will end up with. The caption waits until enough have arrived to show that. The state is in `scene`, `looking` and `following`, and the views start at `app`.
 
 ## The rules
 
@@ -31,18 +31,21 @@ In site/src, the rules are in `mandala`, `sweep`, `river` and `pictures`, and th
 - Sweeping never changes how many grains a place has.
 - Every grain starts at the Pouring Steps, never moves upstream, and is at rest after 60 years. One that has settled below the steps stays there.
 - No grain moves more than a fiftieth of the way between two stops in a week, and a traveler is always past the steps and short of its own stop.
-- In heavier rain, a grain ends up at least as far downstream.
+- In heavier rain, a grain ends up at least as far downstream, and reaches the sea no later.
 - The stops fill in the order of the pour, and each ends up with at least 750 grains.
 - A caption never says that a place has no sand when it has some.
-- The circle is measured in 36 patches. A picture is never called whole if a patch has no grains, and never called a wedge or ribbons if every patch has a fifth of an even share.
+- A picture is never called whole if it has a gap: a point of the circle with no grain within a fifth of the radius. Nor is it if one of the circle's 36 patches has no grains.
+- A stop is never called a wedge or ribbons if it ends up with no gap, and with a fifth of an even share in every patch.
+- Once a stop is called a wedge, ribbons or whole, it's called the same in every later week. When all its sand is there, it's never too soon to say.
+- From any grain in a picture, one of the arrows leads closer to any other, so they can reach them all.
 
-**Where the proofs stop.** They're about the values that the rules work out. They don't cover passing the sliders to the rules, turning a distance into a point on the map, a caption's wording, or anything that's drawn. Nor do they say that the brushes mix the sand, or that the patches are equal and compact, and they assume that a grain's patch can be worked out. All of that is only tested.
+**Where the proofs stop.** They're about the values that the rules work out. They don't cover passing the sliders and keys to the rules, turning a distance into a point on the map, a caption's wording, or anything that's drawn. Nor do they say that the brushes mix the sand, that the patches are equal and compact, or what tells a wedge from ribbons. All of that is only tested.
 
 **Only tested,** for every such sweep in every strength of rain:
 
 - After a brief sweep (up to 8 minutes), the footbridge has only a torn wedge, in every week once there's enough sand to tell.
-- After a patient one (45 minutes or more), every stop ends up with grains from all over the circle, and in no week is it called a wedge or ribbons. Chance can leave one patch thin, so a picture is still called whole if that patch has a tenth of an even share.
-- After any sweep, a full stop that's called whole has no wide gap.
+- After a patient one (45 minutes or more), every stop ends up with grains from all over the circle, and in no week is it called a wedge or ribbons. One below the steps is called whole by the time that it has 750 grains.
+- After any sweep, a caption speaks for every scoop only if every stop ends up whole.
 
 **Only tested,** at chosen settings:
 
@@ -50,12 +53,14 @@ In site/src, the rules are in `mandala`, `sweep`, `river` and `pictures`, and th
 - Sliding back in time retraces the same journeys. The scene is worked out afresh from the three sliders, and page tests compare the drawings before and after.
 - The wash is made from the shown picture's grains alone, at every place and in a stack.
 - Travelers stay between the banks. That's tried in every strength of rain: on the page at one moment, and in the rules for every lane along the whole river.
+- On a crowded river, each color shows about as much as it's there.
 - Dots of each color can be seen in every drawing, and so can the wash, the river and a followed grain's rings. test/seen.py looks for them in screenshots, so plain `stet test` doesn't check this.
+- A whole may have one patch with under a fifth of an even share, if that has a tenth.
 - No two grains have the same home.
 - The controls work, including when one interrupts another.
-- The page fits, and a touched stop's picture is clear of the sliders, in 16 windows from 320 by 300 pixels up. They include phones on their sides.
+- The page fits, and a touched stop's picture and each control that's tabbed to are clear of the sliders, in 16 windows from 320 by 300 pixels up. They include phones on their sides.
 
-**Checked as the page runs:** the mandala is laid with exactly 12,800 grains.
+**Checked as the page runs:** the mandala is laid with exactly 12,800 grains, all inside the circle.
 
 ## Stet's parts
 

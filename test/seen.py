@@ -153,7 +153,7 @@ def expect_dots_to_show(scene, page, has_every_color):
     for svg, drawing in page.items():
         opacity = 0.58 if svg == "#swept svg" else 1.0
 
-        # Dots overlap in a roundel and on the river, where the first color is mostly under others.
+        # Dots overlap in a roundel and on the river, so many lie under others.
         least = 0.2 if svg in ROUNDELS or svg == "#afloat" else 0.85
         for color in SAND:
             dots = uncovered(page, svg, color)
