@@ -6,6 +6,7 @@ Follow a swept sand mandala down a river drawn as a transit map, and find a fain
 - **Touch a stop** to see its grains drawn back where they first lay. The dots are the grains. The soft wash between them takes its colors from those grains alone.
 - **Lay all pictures together** to get the original back.
 - **Touch a grain** to follow it, in the large picture or the mandala as it was laid. Or tab to either, and use the arrow keys.
+- **Choose a pinch or a handful** to follow its neighbors too, and see where a petal went.
 
 It's HTML and SVG, written in Stet. Stet's pages are experimental, and this one has only been tried in Chromium.
 
@@ -20,6 +21,14 @@ It's HTML and SVG, written in Stet. Stet's pages are experimental, and this one 
 There are 12,800 grains. The brushes swap them between spots on the board, in round strokes. The board is scooped up clockwise, and the stops fill in turn, so each gets one wedge of the *swept* board. The river never looks at a grain's color or home, so whatever picture a stop holds comes from the mixing.
 
 In site/src, the rules are in `mandala`, `sweep`, `river` and `pictures`, and the main proof is in `nothing_lost`. `likeness` and `gaps` choose a stop's caption, from all the grains that it will end up with. The caption waits until enough have arrived to show that. The state is in `scene`, `looking` and `following`, and the views start at `app`.
+
+## Following a group
+
+- A pinch is 100 grains and a handful is 400: the followed grain, and those laid nearest to it in the whole mandala. Of two equally near, the higher comes first, and then the one further left. Only another grain or another size changes the members.
+- Choosing a pinch or a handful while nothing is followed picks a grain, even if that size was already chosen. Letting go keeps the size.
+- The group stands out in every drawing, and the other grains recede. Totals, captions and the wash still describe all the sand.
+- Each place, and the large picture, has a badge with its number of the group.
+- The story tells how many stops the group ends up at, and which gets the most. In a tie it names the one furthest upstream. After any sweeping it adds how many stops that would be unswept, and never says that the brushes spread or gathered them.
 
 ## The rules
 
