@@ -1,0 +1,36 @@
+// A group is a followed grain, and the grains that were laid nearest to it.
+import ./mandala { Board, Grain, Spot, grain_count }
+import ./pictures { Picture, Timetable, places }
+import ./river { Week }
+
+pub fn around(followed: Grain, laid: [Grain], size: Size) -> List<Grain> {
+  require size <= laid.size
+
+  laid.sorted_by(grain => nearness(followed, grain))[..size]
+}
+
+// Squared distances are whole numbers, so a tie is exact. It goes to the higher grain, and then to
+// the one further left.
+fn nearness(followed: Grain, grain: Grain) -> (Int, Int, Int) {
+  (across, down) = (grain.home.x - followed.home.x, grain.home.y - followed.home.y)
+  (across * across + down * down, grain.home.y, grain.home.x)
+}
+
+// Where the members lie on a board.
+pub fn spots_on(sand: Board, members: [Grain]) -> List<Spot> {
+  wanted = Set.of(members)
+  var spots = List<Spot>()
+  for spot in 0..grain_count {
+    if wanted.has(sand[spot]) { spots.push(spot) }
+  }
+
+  spots
+}
+
+// The group's part of each place's picture, in the order of `places`.
+pub fn parts(spots: [Spot], sand: Board, journeys: Timetable, week: Week) -> List<Picture> {
+  places.map(place => {
+    there = spots.filter(spot => journeys[spot].place(week) == place)
+    Picture { place, spots: there, grains: there.map(spot => sand[spot]) }
+  })
+}
