@@ -1,5 +1,5 @@
 import test_tabs { css, open_tab }
-import ./reading { counts }
+import ./reading { counts, tallies }
 
 with test_tabs
 
@@ -88,5 +88,6 @@ test "whatever is pressed, every grain is counted" {
   for _ in 0..8 {
     tab.run_random_steps(5)
     expect counts(tab).sum() == 12_800
+    expect (tallies(tab).size, tallies(tab).sum()) is (0, 0) | (10, 100) | (10, 400)
   }
 }

@@ -4,5 +4,21 @@ circle { fill: none; vector-effect: non-scaling-stroke }
 
 .picker { cursor: crosshair }
 
-.story { display: flex; gap: 1rem; align-items: center; min-height: 2lh; margin-top: 0.5rem; color: var(--mist) }
-.story p { flex: 1 }
+.tally {
+  min-width: 1.5em;
+  padding: 0.1em 0.45em;
+  border-radius: 1em;
+  background: var(--ivory);
+  color: var(--slate);
+  font-weight: 600;
+  font-variant-numeric: tabular-nums;
+  white-space: nowrap;
+}
+
+.story { display: flex; flex-wrap: wrap; gap: 0.4rem 1rem; align-items: center; margin-top: 0.5rem; color: var(--mist) }
+.story p { flex: 1 1 20rem; min-height: 2lh; align-content: center }
+
+.controls { display: flex; flex-wrap: wrap; gap: 0.4rem; align-items: center }
+
+/* There's room for the longest label, so that the story stays where it is. */
+.follow { min-width: 7.25rem }

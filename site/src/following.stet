@@ -1,7 +1,10 @@
-// Following a single grain, which is ringed in each drawing that it's in.
+// Following a grain, which is ringed in each drawing that it's in, and perhaps its neighbors too.
 import ./geometry { Point, origin }
+import ./group { Amount }
 import ./looking
 import ./mandala { Grain, Spot }
+import ./pictures
+import ./river { Place }
 import ./sand { disc_radius }
 import ./scene
 import ./steering { Arrow }
@@ -11,10 +14,26 @@ import ./story
 const reach = 150.0
 
 pub var grain: Grain? = none
+pub var amount = Amount.grain
 
 // It's the grain that is followed, so a different sweep puts it on a different journey.
 pub live spot: Spot? =
   @grain.map(followed => Spot(scene.sand.find(followed) else panic("sweeping loses no grain")))
+
+// One grain isn't a group, and has only its ring.
+pub live members: List<Grain> = if @grain is some(followed) and @amount != :grain {
+  group.around(followed, scene.original, @amount.size)
+} else {
+  []
+}
+
+pub live has_group = not @members.is_empty()
+pub live member_spots = group.spots_on(scene.sand, @members)
+pub live parts = group.parts(@member_spots, scene.sand, scene.journeys, scene.week)
+
+pub fn members_at(places: [Place]) -> List<Grain> {
+  places.flat_map(place => pictures.find(@parts, place).grains)
+}
 
 // This goes round a Disc in which `grains` are drawn at home, and lets the visitor choose one.
 pub view GrainPicker(label: Str, grains: List<Grain>, children: view(), ...div) {
@@ -57,6 +76,11 @@ fn follow_any() {
   @grain = choices[Random.below(choices.size)]
 }
 
+fn choose(chosen: Amount) {
+  @amount = chosen
+  if chosen != :grain and @grain is none { follow_any() }
+}
+
 pub view Ring(at: Point, radius: Int) {
   <circle class="shadow" cx={at.x} cy={at.y} r={radius}/>
   <circle class="ring" cx={at.x} cy={at.y} r={radius}/>
@@ -69,8 +93,31 @@ pub view RingAmong(grains: List<Grain>, radius: Int) {
   }
 }
 
+// How many of the group a picture has. Where there's no room for words, only a screen reader gets
+// them.
+pub view Tally(count: Int, is_short: Bool = false, ...span) {
+  <span class="tally" ...>
+    "{count}"<span class.sr-only={is_short}>" of the {@amount.name}"</span>
+  </span>
+}
+
 pub view Story() {
   <div class="story">
+    <div class="controls">
+      <div class="segmented" role="group" aria-label="How much sand to follow">
+        for choice in Amount.all {
+          <button class="small" aria-pressed={@amount == choice} on.click={choose(choice)}>
+            {choice.label}
+          </button>
+        }
+      </div>
+      <button
+        class="small follow"
+        on.click={if @grain is none { follow_any() } else { @grain = none }}
+      >
+        if @grain is none { "Follow a {@amount.name}" } else { "Let it go" }
+      </button>
+    </div>
     <p role="status">
       if (@grain, @spot) is (some(followed), some(start)) {
         {story.tell(followed.color, scene.journeys[start], scene.week)}
@@ -78,8 +125,5 @@ pub view Story() {
         "Each grain has a journey of its own. Touch one in the large picture to follow it, or tab there and use the arrow keys."
       }
     </p>
-    <button class="small" on.click={if @grain is none { follow_any() } else { @grain = none }}>
-      if @grain is none { "Follow a grain" } else { "Let it go" }
-    </button>
   </div>
 }

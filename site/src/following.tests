@@ -1,23 +1,11 @@
 import random
-import test_tabs { BrowserTab, css, open_tab }
-import ./reading { Dot, drawn, number, roundel, slide_to_year }
+import test_tabs { BrowserTab, css, open_tab, wait }
+import ./reading {
+  Dot, counts, drawn, handful, key_toward, open_following, petal, pinch, ring, roundel,
+  slide_to_year, tallies, touch,
+}
 
 with test_tabs
-
-fn ring(tab: BrowserTab, within: Str) -> Point {
-  target = css("{within} .ring")
-  Point {
-    x: number(tab.attribute(target, "cx") else ""),
-    y: number(tab.attribute(target, "cy") else ""),
-  }
-}
-
-fn touch(tab: BrowserTab, disc: Str, point: Point) {
-  scale = tab.bounding_box(css(disc)).width / 2100.0
-  tab.point_at(css(disc), F64(point.x + 1050) * scale, F64(point.y + 1050) * scale)
-  tab.pointer_down()
-  tab.pointer_up()
-}
 
 test "a touched grain is ringed at its home, where it was swept, and along its way" {
   set_time_limit(120s)
@@ -135,15 +123,6 @@ test "an arrow keeps the grain where there's none to go to, and leaves shortcuts
   expect ring(tab, "#laid") == start
 }
 
-fn key_toward(from: Point, to: Point) -> Str {
-  (across, down) = (to.x - from.x, to.y - from.y)
-  if across.abs() > down.abs() or across == down {
-    return if across > 0 { "right" } else { "left" }
-  }
-
-  if down > 0 { "down" } else { "up" }
-}
-
 test "a grain that can be touched can be reached with the arrow keys too" {
   set_time_limit(300s)
   (disc, minutes) = each(("#laid", 3), ("#picture", 3), ("#picture", 20), ("#picture", 60))
@@ -163,4 +142,93 @@ test "a grain that can be touched can be reached with the arrow keys too" {
 
     expect ring(tab, disc) == aim.at and tab.has_text(css(".story"), "This {aim.color.name} grain")
   }
+}
+
+fn chosen_amount(tab: BrowserTab) -> List<Text> { tab.texts(css(".story [aria-pressed=true]")) }
+
+test "each place says how many of the group it has, whatever the sliders do" {
+  set_time_limit(120s)
+  tab = open_following(pinch, petal)
+  expect tallies(tab) == [0, 37, 39, 0, 0, 0, 0, 0, 0, 24]
+  slide_to_year(tab, 0)
+  expect tallies(tab) == [100, 0, 0, 0, 0, 0, 0, 0, 0, 0]
+  slide_to_year(tab, 60)
+  expect tallies(tab) == [0, 48, 52, 0, 0, 0, 0, 0, 0, 0]
+  tab.type("Sweeping", "55")
+  expect tallies(tab) == [8, 11, 15, 14, 7, 6, 6, 14, 19, 0]
+  tab.click(handful)
+  tab.type("Rains", "8")
+  expect tallies(tab) == [29, 48, 30, 47, 39, 21, 29, 30, 127, 0]
+
+  for at, title in tab.texts(css(".station .name")) {
+    description = tab.attribute(title, "aria-describedby") else panic("it isn't read out")
+    expect tab.texts(css("#{description}")) == ["{tallies(tab)[at]} of the handful"]
+  }
+}
+
+test "a pinch that's touched at a stop comes from the whole mandala, and a stack gathers it" {
+  set_time_limit(120s)
+  tab = open_tab("/")
+  tab.resize(1380, 860)
+  tab.type("Sweeping", "55")
+  totals = counts(tab)
+  tab.click(pinch)
+  tab.click("Rice Terrace")
+  touch(tab, "#picture", petal)
+  expect ring(tab, "#viewer") == petal
+  expect tallies(tab) == [8, 9, 10, 10, 5, 3, 2, 4, 2, 47] and counts(tab) == totals
+
+  tab.click("Little Sandbar")
+  expect tab.texts(css("hgroup p")) == ["605 of 12,800 grains", "3 of the pinch"]
+  expect tab.has_text(css(".caption"), "The whole mandala, faintly.")
+
+  tab.click("Lay all pictures together")
+  wait(200ms)
+  for so_far in [8, 17, 27, 37, 42, 45, 47, 51, 53, 100] {
+    expect tab.texts(css("#viewer .tally")) == ["{so_far} of the pinch"]
+    wait(450ms)
+  }
+}
+
+test "choosing a group picks a grain, and letting go keeps the size until a reload" {
+  tab = open_tab("/")
+  expect chosen_amount(tab) == ["One grain"]
+  tab.press_in("Travelers", "tab")
+  tab.press("enter")
+  expect tab.is_focused("One grain") and tab.count(css(".ring")) == 0
+
+  for key in ["tab", "tab", "enter"] { tab.press(key) }
+  expect tab.texts(css(".station:has(.ring) .name")) == ["Footbridge"] and tallies(tab).sum() == 400
+
+  tab.click("Let it go")
+  expect tab.count(css(".ring, .tally, [aria-describedby]")) == 0
+    and chosen_amount(tab) == [handful]
+  tab.click(each("Follow a handful", handful))
+  expect tallies(tab).sum() == 400
+
+  tab.reload()
+  expect tab.count(css(".ring")) == 0 and chosen_amount(tab) == ["One grain"]
+}
+
+test "another size keeps the followed grain, and the button names the size" {
+  tab = open_tab("/")
+  tab.click(handful)
+  home = ring(tab, "#laid")
+  tab.click("One grain")
+  expect ring(tab, "#laid") == home and tab.count(css(".tally")) == 0
+  tab.click(pinch)
+  expect ring(tab, "#laid") == home and tallies(tab).sum() == 100
+  tab.click("Let it go")
+  expect tab.is_visible("Follow a pinch")
+}
+
+test "bare slate lets a group go, and a touched grain brings one of the same size" {
+  set_time_limit(120s)
+  tab = open_tab("/")
+  tab.resize(1380, 860)
+  tab.click(handful)
+  touch(tab, "#picture", Point { x: -500, y: 500 })
+  expect tab.count(css(".ring, .tally")) == 0
+  touch(tab, "#laid", Point { x: -500, y: 500 })
+  expect tallies(tab).sum() == 400
 }

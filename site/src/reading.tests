@@ -1,5 +1,5 @@
-// Helpers that read drawings back from the page.
-import test_tabs { BrowserTab, css }
+// Helpers that work the page, and read its drawings back.
+import test_tabs { BrowserTab, css, open_tab }
 import ./geometry { Point }
 import ./pattern { Color }
 
@@ -63,11 +63,58 @@ pub fn counts(tab: BrowserTab) -> List<Int> {
   tab.texts(css(".station .count")).map(text => number(text))
 }
 
+// How many of the group each place says that it has, in the same order.
+pub fn tallies(tab: BrowserTab) -> List<Int> {
+  tab.texts(css(".station .tally")).map(text => number(text.cut(' ').0))
+}
+
 pub fn roundel(tab: BrowserTab, title: Str) -> List<Dot> {
   drawn(tab, "button[aria-label='{title}']")
 }
 
 pub fn slide_to_year(tab: BrowserTab, year: Int) { tab.type("Years", "{year * 52}") }
+
+pub fn ring(tab: BrowserTab, within: Str) -> Point {
+  target = css("{within} .ring")
+  Point {
+    x: number(tab.attribute(target, "cx") else ""),
+    y: number(tab.attribute(target, "cy") else ""),
+  }
+}
+
+pub fn touch(tab: BrowserTab, disc: Str, point: Point) {
+  scale = tab.bounding_box(css(disc)).width / 2100.0
+  tab.point_at(css(disc), F64(point.x + 1050) * scale, F64(point.y + 1050) * scale)
+  tab.pointer_down()
+  tab.pointer_up()
+}
+
+pub fn key_toward(from: Point, to: Point) -> Str {
+  (across, down) = (to.x - from.x, to.y - from.y)
+  if across.abs() > down.abs() or across == down {
+    return if across > 0 { "right" } else { "left" }
+  }
+
+  if down > 0 { "down" } else { "up" }
+}
+
+// Follows the grain that was laid at `home`, by the arrow keys.
+pub fn steer_to(tab: BrowserTab, home: Point) {
+  tab.press_in(css("#laid"), "up")
+  while ring(tab, "#laid") != home { tab.press(key_toward(ring(tab, "#laid"), home)) }
+}
+
+pub const petal = Point { x: 713, y: -296 }
+pub const pinch = "Pinch of 100"
+pub const handful = "Handful of 400"
+
+// Opens the page, and follows a pinch or a handful round the grain that was laid at `home`.
+pub fn open_following(amount: Str, home: Point) -> BrowserTab {
+  tab = open_tab("/")
+  steer_to(tab, home)
+  tab.click(amount)
+  tab
+}
 
 // An <svg>'s place in the window, its viewBox and its paths, for test/seen.py.
 pub fn describe(tab: BrowserTab, svg: Str) -> Text {

@@ -45,6 +45,13 @@ polyline { fill: none; stroke-linejoin: round }
 .name { color: var(--ivory); font-weight: 600 }
 .count { color: var(--mist); font-weight: 400; font-variant-numeric: tabular-nums }
 
+/* The group's number is pinned just outside the roundel, where it hides none of the picture. */
+.shoulder {
+  position: absolute;
+  left: calc(50% + var(--roundel) * 0.38);
+  bottom: calc(100% - var(--roundel) * 0.2);
+}
+
 .station:hover .roundel { outline-color: var(--saffron) }
 .station[aria-pressed="true"] .name { color: var(--saffron) }
 

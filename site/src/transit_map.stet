@@ -1,6 +1,6 @@
 // The river, with each place's picture in its roundel.
 import ./dots
-import ./following { Ring, RingAmong }
+import ./following { Ring, RingAmong, Tally }
 import ./geometry { Point }
 import ./looking
 import ./pictures { Picture }
@@ -32,7 +32,7 @@ pub view TransitMap() {
         <Sand dots={layer} width={12} is_reversed={i % 2 == 1}/>
       }
     </svg>
-    for i, picture in scene.gallery key i { <Station picture={picture}/> }
+    for i, picture in scene.gallery key i { <Station picture={picture} tally_id="tally-{i}"/> }
     // This ring is drawn last, so that it still shows while its grain passes under a roundel.
     <svg id="followed" viewBox="0 0 {map_width} {map_height}" aria-hidden="true">
       if following.spot is some(spot) and @travelers.spots.has(spot) {
@@ -50,9 +50,10 @@ fn position(place: Place) -> Point {
   }
 }
 
-view Station(picture: Picture) {
+view Station(picture: Picture, tally_id: HtmlName) {
   live title = "{words.title(picture.place)}"
   live at = position(picture.place)
+  live members = following.members_at([picture.place])
 
   <button
     class="plain station"
@@ -61,6 +62,7 @@ view Station(picture: Picture) {
     style.left="{100.0 * F64(@at.x) / F64(map_width)}%"
     style.top="{100.0 * F64(@at.y) / F64(map_height)}%"
     aria-label={@title}
+    aria-describedby={if following.has_group { some(tally_id) } else { none }}
     aria-pressed={looking.shown_places.has(picture.place)}
     on.click={
       looking.visit(picture.place)
@@ -75,5 +77,8 @@ view Station(picture: Picture) {
     </span>
     <span class="name">{@title}</span>
     <span class="count">{picture.grains.size.with_commas()}</span>
+    if following.has_group {
+      <Tally id={tally_id} class="shoulder" count={@members.size} is_short={true}/>
+    }
   </button>
 }

@@ -1,6 +1,8 @@
 section { display: grid; gap: 0.8rem; justify-items: center; text-align: center }
-h2 { font-size: 1.7rem }
-.share { margin: 0; color: var(--mist); font-variant-numeric: tabular-nums }
+hgroup { display: flex; flex-flow: wrap; gap: 0 0.6rem; justify-content: center }
+hgroup p { margin: 0 }
+h2 { width: 100%; font-size: 1.7rem }
+.share { color: var(--mist); font-variant-numeric: tabular-nums }
 
 .plate { position: relative; width: min(100%, var(--map) - 10rem); max-width: var(--largest-disc) }
 
@@ -12,7 +14,7 @@ h2 { font-size: 1.7rem }
 
 @media (max-width: 60rem) {
   section { grid-template-columns: 1.1fr 1fr; gap: 0.4rem 1rem; justify-items: start; text-align: start }
-  hgroup { align-self: end }
+  hgroup { align-self: end; justify-content: start }
   h2 { font-size: clamp(1.2rem, 4vw, 1.7rem) }
   .plate { grid-area: 1 / 1 / 3; justify-self: center; width: 100% }
   .caption { min-height: 7lh; font-size: clamp(0.9rem, 2.6vw, 1.08rem); line-height: 1.3 }

@@ -2,7 +2,7 @@
 import icons { Icon }
 import ./captions
 import ./dots
-import ./following { GrainPicker, RingAmong }
+import ./following { GrainPicker, RingAmong, Tally }
 import ./looking
 import ./sand { Disc, Glow, Sand }
 import ./scene
@@ -13,11 +13,13 @@ pub view Viewer() {
   live at_home = dots.at_home(looking.grains)
   live next = captions.suggestion(looking.sight, looking.place, scene.minutes == sweep.longest)
   live filling = dots.filling_width(looking.grains)
+  live members = following.members_at(looking.shown_places)
 
   <section id="viewer" aria-label="The picture">
     <hgroup>
       <h2>{@title}</h2>
       <p class="share">{captions.share(looking.grains.size)}</p>
+      if following.has_group { <p><Tally count={@members.size}/></p> }
     </hgroup>
     <div class="plate">
       <GrainPicker id="picture" label="The large picture" grains={looking.grains}>
