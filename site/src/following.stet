@@ -102,6 +102,9 @@ pub view Tally(count: Int, is_short: Bool = false, ...span) {
 }
 
 pub view Story() {
+  live ending = group.ending(@member_spots, scene.journeys)
+  live unswept = group.ending(group.spots_on(scene.original, @members), scene.journeys)
+
   <div class="story">
     <div class="controls">
       <div class="segmented" role="group" aria-label="How much sand to follow">
@@ -119,7 +122,9 @@ pub view Story() {
       </button>
     </div>
     <p role="status">
-      if (@grain, @spot) is (some(followed), some(start)) {
+      if @has_group {
+        {story.tell_ending(@amount, @ending, if scene.minutes > 0 { some(@unswept) } else { none })}
+      } else if (@grain, @spot) is (some(followed), some(start)) {
         {story.tell(followed.color, scene.journeys[start], scene.week)}
       } else {
         "Each grain has a journey of its own. Touch one in the large picture to follow it, or tab there and use the arrow keys."

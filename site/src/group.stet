@@ -1,7 +1,7 @@
 // A group is a followed grain, and the grains that were laid nearest to it.
 import ./mandala { Board, Grain, Spot, grain_count }
 import ./pictures { Picture, Timetable, places }
-import ./river { Week }
+import ./river { Stop, Week }
 
 pub table Amount | label: Str       | size: Size {
   grain          | "One grain"      | 1
@@ -39,4 +39,22 @@ pub fn parts(spots: [Spot], sand: Board, journeys: Timetable, week: Week) -> Lis
     there = spots.filter(spot => journeys[spot].place(week) == place)
     Picture { place, spots: there, grains: there.map(spot => sand[spot]) }
   })
+}
+
+// Where a group ends up. `fullest` gets `most` grains, and in a tie so does a stop further down.
+pub data Ending { stops: Int, fullest: Stop, most: Int, is_tie: Bool }
+
+pub fn ending(spots: [Spot], journeys: Timetable) -> Ending {
+  fullest = Stop.all.max_by(stop => bound_for(stop, spots, journeys)) else panic("there are stops")
+  most = bound_for(fullest, spots, journeys)
+  Ending {
+    stops: Stop.all.count(stop => bound_for(stop, spots, journeys) > 0),
+    fullest,
+    most,
+    is_tie: Stop.all.any(stop => stop != fullest and bound_for(stop, spots, journeys) == most),
+  }
+}
+
+fn bound_for(stop: Stop, spots: [Spot], journeys: Timetable) -> Int {
+  spots.count(spot => journeys[spot].stop == stop)
 }

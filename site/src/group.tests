@@ -1,5 +1,5 @@
 import ./geometry { Point }
-import ./river { Stop, heaviest_rain }
+import ./river { heaviest_rain }
 import ./sweep
 
 fn grain_at(x: Int, y: Int) -> Grain { Grain { home: Point { x, y }, color: :jade } }

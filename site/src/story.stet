@@ -1,4 +1,5 @@
-// One grain's journey, in words.
+// One grain's journey, or the end of a group's, in words.
+import ./group { Amount, Ending }
 import ./pattern { Color }
 import ./river { Journey, Stop, Week, leg }
 import ./words
@@ -13,6 +14,23 @@ pub fn tell(color: Color, journey: Journey, week: Week) -> Text {
     :resting(_) => "{grain} reached {arrival}, and there it stays."
     :traveling => "{grain} has left the {Stop.all[journey.distance(week) / leg].title} behind. It will reach {arrival}."
   }
+}
+
+// The brushes can gather a group as well as spread it, so this gives both numbers and no verdict.
+pub fn tell_ending(amount: Amount, ending: Ending, unswept: Ending?) -> Text {
+  (fullest, most) = (ending.fullest.title, words.grains(ending.most))
+  gets = if ending.fullest is :steps | :mangroves { "get" } else { "gets" }
+  reach = "This {amount.name} ends up at {words.stops(ending.stops)}."
+  told = if ending.stops == 1 {
+    "All {most} of this {amount.name} end up at the {fullest}."
+  } else if ending.is_tie {
+    "{reach} The {fullest} {gets} {most}, as many as any."
+  } else {
+    "{reach} The {fullest} {gets} the most, with {most}."
+  }
+
+  other = unswept else return told
+  "{told} Unswept, it would have ended up at {words.stops(other.stops)}."
 }
 
 test "the story keeps up with the journey" {

@@ -1,5 +1,5 @@
 // What the page calls its places and its sliders' settings.
-import ./river { Place, Rain, Week, weeks_in_a_year }
+import ./river { Place, Rain, Stop, Week, weeks_in_a_year }
 import ./sweep { Minutes }
 
 pub fn title(place: Place) -> Str {
@@ -11,6 +11,10 @@ pub fn title(place: Place) -> Str {
 
 pub fn grains(count: Int) -> Text {
   if count == 1 { "1 grain" } else { "{count.with_commas()} grains" }
+}
+
+pub fn stops(count: Int) -> Text {
+  if count == Stop.all.size { "all nine stops" } else { count.with_noun("stop", "stops") }
 }
 
 pub fn sweeping(minutes: Minutes) -> Text {
@@ -40,6 +44,7 @@ pub fn time(week: Week) -> Text {
 }
 
 expect [0, 1, 1200].map(grains) == ["0 grains", "1 grain", "1,200 grains"]
+expect [1, 8, 9].map(stops) == ["1 stop", "8 stops", "all nine stops"]
 expect sweeping(0) == "Not at all" and sweeping(1) == "Brief, 1 min"
 expect sweeping(8) == "Brief, 8 min" and sweeping(9) == "Longer, 9 min"
 expect sweeping(44) == "Longer, 44 min" and sweeping(45) == "Patient, 45 min"
