@@ -4,6 +4,7 @@ h2 { font-size: 1.1rem }
 figure { position: relative; justify-self: center; width: min(100%, var(--largest-disc)) }
 p { color: var(--mist); font-size: 0.78rem; line-height: 1.35; text-wrap: balance }
 #swept { opacity: 0.58 }
+#swept.receding { opacity: 0.3 }
 
 @media (max-width: 60rem) {
   section { grid-template-columns: repeat(2, minmax(0, 13rem)); justify-content: space-evenly }

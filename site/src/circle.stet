@@ -1,37 +1,51 @@
 // The mandala before and after the brushes.
 import ./dots
-import ./following { GrainPicker, Ring, RingAmong }
+import ./following { GrainPicker, Ring, RingAmong, Spotlight }
 import ./looking
 import ./mandala { Spot, grain_count }
-import ./sand { Disc, Overlay, Sand }
+import ./sand { BrightSand, Disc, Overlay, Sand }
 import ./scene
 
 pub view Circle() {
   live every_spot = List.filled_by(grain_count, spot => Spot(spot))
+  live bright = if following.has_group {
+    "the {following.amount.name} that you follow"
+  } else {
+    "those in the large picture"
+  }
 
   <section aria-label="The circle">
     <figure>
       <GrainPicker id="laid" label="As it was laid" grains={scene.original}>
         <Disc label="The mandala as it was laid: an eight-pointed star in a ring of petals">
-          <Sand dots={dots.at_home(scene.original)}/>
+          <Spotlight members={following.members} width={24}>
+            <Sand dots={dots.at_home(scene.original)}/>
+          </Spotlight>
           <RingAmong grains={scene.original} radius={60}/>
         </Disc>
       </GrainPicker>
       <figcaption><h2>"As it was laid"</h2></figcaption>
     </figure>
     <figure>
-      <div id="swept">
+      <div id="swept" class.receding={following.has_group}>
         <Disc label="The sand as the brushes left it">
           <Sand dots={dots.as_swept(scene.original, scene.sand, @every_spot)}/>
         </Disc>
       </div>
       <Overlay id="scoop">
-        <Sand dots={dots.as_swept(scene.original, scene.sand, looking.spots)}/>
+        if following.has_group {
+          <BrightSand
+            dots={dots.as_swept(scene.original, scene.sand, following.member_spots)}
+            width={32}
+          />
+        } else {
+          <Sand dots={dots.as_swept(scene.original, scene.sand, looking.spots)}/>
+        }
         if following.spot is some(spot) { <Ring at={scene.original[spot].home} radius={60}/> }
       </Overlay>
       <figcaption>
         <h2>"As it was swept"</h2>
-        <p>"It's scooped up clockwise. The bright grains are those in the large picture."</p>
+        <p>"It's scooped up clockwise. The bright grains are {@bright}."</p>
       </figcaption>
     </figure>
   </section>

@@ -16,6 +16,8 @@ pub fn Dots.add(edit self, at: Point, color: Color) { @paths[Int(color)].add("M{
 
 pub fn Dots.path(self, color: Color) -> Str { @paths[Int(color)] }
 
+pub fn Dots.path_of_all(self) -> Text { @paths.join("") }
+
 // Grains drawn back in the places that they first held.
 pub fn at_home(grains: [Grain]) -> Dots {
   var dots = Dots()

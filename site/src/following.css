@@ -2,6 +2,12 @@ circle { fill: none; vector-effect: non-scaling-stroke }
 .shadow { stroke: var(--slate); stroke-width: 6 }
 .ring { stroke: white; stroke-width: 2 }
 
+/* A heavy ring would hide the neighbors. */
+.shadow.fine { stroke-width: 2.5 }
+.ring.fine { stroke-width: 1.25 }
+
+.receding { stroke-opacity: 0.4 }
+
 .picker { cursor: crosshair }
 
 .tally {

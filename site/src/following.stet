@@ -1,11 +1,12 @@
 // Following a grain, which is ringed in each drawing that it's in, and perhaps its neighbors too.
+import ./dots
 import ./geometry { Point, origin }
 import ./group { Amount }
 import ./looking
 import ./mandala { Grain, Spot }
 import ./pictures
 import ./river { Place }
-import ./sand { disc_radius }
+import ./sand { BrightSand, disc_radius }
 import ./scene
 import ./steering { Arrow }
 import ./story
@@ -82,8 +83,8 @@ fn choose(chosen: Amount) {
 }
 
 pub view Ring(at: Point, radius: Int) {
-  <circle class="shadow" cx={at.x} cy={at.y} r={radius}/>
-  <circle class="ring" cx={at.x} cy={at.y} r={radius}/>
+  <circle class="shadow" class.fine={@has_group} cx={at.x} cy={at.y} r={radius}/>
+  <circle class="ring" class.fine={@has_group} cx={at.x} cy={at.y} r={radius}/>
 }
 
 // Rings the followed grain at its home, if it's one of these.
@@ -91,6 +92,12 @@ pub view RingAmong(grains: List<Grain>, radius: Int) {
   if @grain is some(followed) and grains.has(followed) {
     <Ring at={followed.home} radius={radius}/>
   }
+}
+
+// This goes round a picture's sand, which recedes behind the group's `members` at their homes.
+pub view Spotlight(members: List<Grain>, width: Int, children: view()) {
+  <g class.receding={@has_group}>children()</g>
+  if @has_group { <BrightSand dots={dots.at_home(members)} width={width}/> }
 }
 
 // How many of the group a picture has. Where there's no room for words, only a screen reader gets

@@ -1,9 +1,10 @@
 import random
 import test_tabs { BrowserTab, css, open_tab, wait }
 import ./reading {
-  Dot, counts, drawn, handful, key_toward, open_following, petal, pinch, ring, roundel,
-  slide_to_year, tallies, touch,
+  Dot, bright, counts, drawn, handful, in_order, key_toward, open_following, petal, pinch, rims,
+  ring, roundel, slide_to_year, tallies, touch,
 }
+import ./sweep
 
 with test_tabs
 
@@ -231,4 +232,122 @@ test "bare slate lets a group go, and a touched grain brings one of the same siz
   expect tab.count(css(".ring, .tally")) == 0
   touch(tab, "#laid", Point { x: -500, y: 500 })
   expect tallies(tab).sum() == 400
+}
+
+// A second opinion, from the dots as they're drawn. Those come from top to bottom and then from
+// left to right, and the sort keeps that order in a tie.
+fn nearest(laid: [Dot], home: Point, size: Int) -> List<Dot> {
+  in_order(laid.sorted_by(dot => dot.at.distance_to(home))[..size])
+}
+
+fn colors(found: [Dot]) -> List<Int> { found.map(dot => Int(dot.color)).sorted() }
+
+test "the nearest grains stand out as laid, and only another grain changes them" {
+  set_time_limit(120s)
+  (label, size) = each((pinch, 100), (handful, 400))
+  tab = open_following(label, petal)
+  tab.set_frame_rate(4)
+  laid = drawn(tab, "#laid .receding")
+  for (slider, value) in [("Sweeping", "55"), ("Rains", "8"), ("Years", "0")] {
+    tab.type(slider, value)
+    expect bright(tab, "#laid") == nearest(laid, petal, size)
+  }
+
+  for button in ["Sea", "Play", "Lay all pictures together"] {
+    tab.click(button)
+    wait(5s)
+    expect bright(tab, "#laid") == nearest(laid, petal, size)
+  }
+
+  expect bright(tab, "#picture") == bright(tab, "#laid")
+  expect drawn(tab, "#picture .receding") == laid and laid.size == 12_800
+
+  tab.press_in(css("#picture"), "left")
+  moved = ring(tab, "#laid")
+  expect moved != petal and bright(tab, "#laid") == nearest(laid, moved, size)
+}
+
+test "each picture keeps all its sand, and the members that it counts stand out in it" {
+  set_time_limit(300s)
+  (minutes, rain, year) = each((3, 4, 24), (20, 0, 9), (55, 8, 60))
+  (tab, plain) = (open_tab("/"), open_tab("/"))
+  tab.click(handful)
+  for one in [tab, plain] {
+    one.type("Sweeping", "{minutes}")
+    one.type("Rains", "{rain}")
+    slide_to_year(one, year)
+  }
+
+  followed = Set.of(bright(tab, "#laid"))
+  about_all = css(".count, .share, .caption")
+  for at, title in tab.texts(css(".station .name")) {
+    for one in [tab, plain] { one.click(title) }
+    all = roundel(plain, title)
+    own = all.filter(dot => followed.has(dot))
+    for drawing in ["#picture", "button[aria-label='{title}']"] {
+      expect drawn(tab, "{drawing} .receding") == all and bright(tab, drawing) == own
+    }
+
+    expect tallies(tab)[at] == own.size
+    expect tab.texts(css("#viewer .tally")) == ["{own.size} of the handful"]
+    expect tab.texts(about_all) == plain.texts(about_all)
+    if not all.is_empty() { expect drawn(tab, ".glow") == drawn(plain, ".glow") }
+  }
+
+  afloat = drawn(plain, "#afloat")
+  expect drawn(tab, "#afloat") == afloat
+  for sheet in ["#members-afloat", "#members-passing"] {
+    travelers = drawn(tab, sheet)
+    expect travelers.all(dot => afloat.has(dot))
+    expect rims(tab, sheet) == travelers.map(dot => dot.at)
+    expect colors(travelers) == colors(bright(tab, ".travelers"))
+  }
+}
+
+test "the swept board lights the group where the brushes left it, and its note says so" {
+  tab = open_tab("/")
+  tab.click(pinch)
+  expect tab.has_text(css("figcaption p"), "The bright grains are the pinch that you follow.")
+
+  homes = Set.of(bright(tab, "#laid").map(dot => dot.at))
+  original = mandala.lay()
+  strokes = sweep.plan(original)
+  for minutes in [0, 12, 55] {
+    tab.type("Sweeping", "{minutes}")
+    var expected = List<Dot>()
+    for at, swept in sweep.swept(original, strokes[..minutes]) {
+      if homes.has(swept.home) {
+        expected.push(Dot { at: original[at].home, color: swept.color })
+      }
+    }
+
+    expect bright(tab, "#scoop") == in_order(expected) and tab.count(css("#scoop > g")) == 1
+    expect expected.map(dot => dot.at).has(ring(tab, "#scoop"))
+    expect drawn(tab, "#swept").size == 12_800
+  }
+}
+
+test "sliding back in time finds the group where it was" {
+  set_time_limit(120s)
+  tab = open_following(pinch, petal)
+  before = (drawn(tab, "#members-afloat"), bright(tab, "#picture"), tab.screen())
+  expect before.0.size == 24
+  slide_to_year(tab, 60)
+  expect drawn(tab, "#members-afloat").is_empty()
+  slide_to_year(tab, 24)
+  expect (drawn(tab, "#members-afloat"), bright(tab, "#picture"), tab.screen()) == before
+}
+
+fn every_drawing(tab: BrowserTab) -> List<List<Dot>> {
+  ["#laid", "#swept", "#scoop", "#afloat", "#picture", ".glow"].map(drawing => drawn(tab, drawing))
+    + tab.texts(css(".station .name")).map(title => roundel(tab, title))
+}
+
+test "letting a group go leaves every drawing as it was on opening" {
+  tab = open_tab("/")
+  before = (every_drawing(tab), tab.texts(css("figcaption, .story p")))
+  tab.click(handful)
+  tab.click("Let it go")
+  expect (every_drawing(tab), tab.texts(css("figcaption, .story p"))) == before
+  expect tab.count(css(".bright, .receding")) == 0
 }

@@ -28,6 +28,19 @@ pub fn painted(tab: BrowserTab, svg: Str) -> List<Dot> {
   found
 }
 
+// The dots that stand out inside the element that `selector` finds. Each must have a rim.
+pub fn bright(tab: BrowserTab, selector: Str) -> List<Dot> {
+  found = drawn(tab, "{selector} .bright > g:first-of-type")
+  expect drawn(tab, "{selector} .bright > g:last-of-type") == found
+  expect rims(tab, selector) == found.map(dot => dot.at)
+  found
+}
+
+pub fn rims(tab: BrowserTab, selector: Str) -> List<Point> {
+  path = tab.attribute(css("{selector} .rims"), "d") else panic("there are no rims")
+  in_order(dots_in(path, :chalk)).map(dot => dot.at)
+}
+
 fn dots_in(path: Str, color: Color) -> List<Dot> {
   var found = List<Dot>()
   for piece in path.replace("M", "").split_text("h0") {

@@ -3,6 +3,7 @@ svg { display: block; width: 100%; will-change: transform }
 circle { fill: var(--slate); stroke: var(--hairline); vector-effect: non-scaling-stroke }
 .overlay { position: absolute; inset: 0; pointer-events: none }
 .glow { filter: blur(0.25rem); mix-blend-mode: lighten; clip-path: circle(48.5%) }
+.rims { stroke: white }
 path { pointer-events: none }
 
 .wine { stroke: var(--wine) }

@@ -23,6 +23,21 @@ pub view Sand(dots: Dots, width: Int = grain_width, is_reversed: Bool = false) {
   </g>
 }
 
+// These go under dots of this width, and show up a lone one, however dark it is.
+pub view Rims(path: Str, width: Int) {
+  <path class="rims" d={path} stroke-width={width * 3 / 2} stroke-linecap="round"/>
+}
+
+// Grains that stand out from the rest. In a crowd their large dots cover each other, so a small one
+// on top keeps each grain's own color in its place.
+pub view BrightSand(dots: Dots, width: Int) {
+  <g class="bright">
+    <Rims path={dots.path_of_all()} width={width}/>
+    <Sand dots={dots} width={width}/>
+    <Sand dots={dots}/>
+  </g>
+}
+
 // A clear sheet to lay over a Disc.
 pub view Overlay(children: view(), ...svg) {
   <svg class="overlay" viewBox={disc_box} aria-hidden="true" ...>children()</svg>

@@ -9,7 +9,9 @@ section {
 }
 
 svg { position: absolute; inset: 0; width: 100%; height: 100%; pointer-events: none }
-#afloat { will-change: transform }
+#afloat, .bright { will-change: transform }
+#members-passing { opacity: 0.5 }
+.receding { opacity: 0.4 }
 
 polyline { fill: none; stroke-linejoin: round }
 .banks { stroke: var(--ripple) }
@@ -41,6 +43,7 @@ polyline { fill: none; stroke-linejoin: round }
   outline: 0.45cqw solid var(--ivory);
 }
 
+.roundel :global(svg) { overflow: visible }
 .travelers .roundel { outline: 0.3cqw dashed var(--ripple) }
 .name { color: var(--ivory); font-weight: 600 }
 .count { color: var(--mist); font-weight: 400; font-variant-numeric: tabular-nums }
@@ -51,6 +54,9 @@ polyline { fill: none; stroke-linejoin: round }
   left: calc(50% + var(--roundel) * 0.38);
   bottom: calc(100% - var(--roundel) * 0.2);
 }
+
+/* For these two, the river or the map's edge is in the way. */
+:is(.travelers, .sea) .shoulder { left: 50%; bottom: 100%; translate: -50% }
 
 .station:hover .roundel { outline-color: var(--saffron) }
 .station[aria-pressed="true"] .name { color: var(--saffron) }

@@ -1,12 +1,12 @@
 // The river, with each place's picture in its roundel.
-import ./dots
-import ./following { Ring, RingAmong, Tally }
+import ./dots { Dots }
+import ./following { Ring, RingAmong, Spotlight, Tally }
 import ./geometry { Point }
 import ./looking
 import ./pictures { Picture }
 import ./river { Place }
 import ./route { Line, map_height, map_width }
-import ./sand { Disc, Sand }
+import ./sand { Disc, Rims, Sand }
 import ./scene
 import ./scenery { Scenery }
 import ./words
@@ -14,11 +14,16 @@ import ./words
 // The travelers have no stop, so their picture is in a corner, like a map's key.
 const travelers_corner = Point { x: 270, y: 2540 }
 
+// On the river, the group's grains are as wide as they can be without lying over the banks.
+const member_width = 28
+
 pub view TransitMap() {
   live line = Line()
   live outline = @line.outline()
   live travelers = pictures.find(scene.gallery, :traveling)
   live afloat = @line.afloat(@travelers, scene.journeys, scene.rain, scene.week)
+  live members = pictures.find(following.parts, :traveling)
+  live members_afloat = @line.afloat(@members, scene.journeys, scene.rain, scene.week)
 
   <section id="map" aria-label="The river">
     <svg viewBox="0 0 {map_width} {map_height}" aria-hidden="true">
@@ -26,13 +31,22 @@ pub view TransitMap() {
       <polyline class="banks" points={@outline} stroke-width={route.river_width(scene.rain) + 16}/>
       <polyline class="water" points={@outline} stroke-width={route.river_width(scene.rain)}/>
     </svg>
-    <svg id="afloat" viewBox="0 0 {map_width} {map_height}" aria-hidden="true">
-      // Every other layer is painted in reverse, so that no color is uppermost in them all.
-      for i, layer in @afloat key i {
-        <Sand dots={layer} width={12} is_reversed={i % 2 == 1}/>
-      }
+    <svg
+      id="afloat"
+      class.receding={following.has_group}
+      viewBox="0 0 {map_width} {map_height}"
+      aria-hidden="true"
+    >
+      <Layers layers={@afloat} width={12}/>
     </svg>
+    if following.has_group {
+      <MembersAfloat id="members-afloat" layers={@members_afloat}/>
+    }
     for i, picture in scene.gallery key i { <Station picture={picture} tally_id="tally-{i}"/> }
+    // Members that are passing under a roundel show through it, more faintly than its own.
+    if following.has_group {
+      <MembersAfloat id="members-passing" layers={@members_afloat}/>
+    }
     // This ring is drawn last, so that it still shows while its grain passes under a roundel.
     <svg id="followed" viewBox="0 0 {map_width} {map_height}" aria-hidden="true">
       if following.spot is some(spot) and @travelers.spots.has(spot) {
@@ -41,6 +55,20 @@ pub view TransitMap() {
       }
     </svg>
   </section>
+}
+
+// Every other layer is painted in reverse, so that no color is uppermost in them all.
+view Layers(layers: List<Dots>, width: Int) {
+  for i, layer in layers key i {
+    <Sand dots={layer} width={width} is_reversed={i % 2 == 1}/>
+  }
+}
+
+view MembersAfloat(layers: List<Dots>, ...svg) {
+  <svg class="bright" viewBox="0 0 {map_width} {map_height}" aria-hidden="true" ...>
+    <Rims path={layers.map(layer => layer.path_of_all()).join("")} width={member_width}/>
+    <Layers layers={layers} width={member_width}/>
+  </svg>
 }
 
 fn position(place: Place) -> Point {
@@ -58,6 +86,7 @@ view Station(picture: Picture, tally_id: HtmlName) {
   <button
     class="plain station"
     class.travelers={picture.place == :traveling}
+    class.sea={picture.place == :resting(:sea)}
     class.smallest={picture.place == :resting(:sandbar)}
     style.left="{100.0 * F64(@at.x) / F64(map_width)}%"
     style.top="{100.0 * F64(@at.y) / F64(map_height)}%"
@@ -71,8 +100,11 @@ view Station(picture: Picture, tally_id: HtmlName) {
   >
     <span class="roundel">
       <Disc label="A small picture of {words.grains(picture.grains.size)}">
-        <Sand dots={dots.at_home(picture.grains)} width={dots.filling_width(picture.grains)}/>
-        <RingAmong grains={picture.grains} radius={110}/>
+        <Spotlight members={@members} width={100}>
+          <Sand dots={dots.at_home(picture.grains)} width={dots.filling_width(picture.grains)}/>
+        </Spotlight>
+        // A close ring would hide a whole pinch in so small a picture.
+        <RingAmong grains={picture.grains} radius={if following.has_group { 330 } else { 110 }}/>
       </Disc>
     </span>
     <span class="name">{@title}</span>

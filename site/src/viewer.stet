@@ -2,7 +2,7 @@
 import icons { Icon }
 import ./captions
 import ./dots
-import ./following { GrainPicker, RingAmong, Tally }
+import ./following { GrainPicker, RingAmong, Spotlight, Tally }
 import ./looking
 import ./sand { Disc, Glow, Sand }
 import ./scene
@@ -25,7 +25,9 @@ pub view Viewer() {
       <GrainPicker id="picture" label="The large picture" grains={looking.grains}>
         <Disc label="{@title}: its grains, drawn where they first lay">
           <GuideLines/>
-          <Sand dots={@at_home} width={(7 * dots.grain_width + @filling) / 8}/>
+          <Spotlight members={@members} width={34}>
+            <Sand dots={@at_home} width={(7 * dots.grain_width + @filling) / 8}/>
+          </Spotlight>
           <RingAmong grains={looking.grains} radius={46}/>
         </Disc>
       </GrainPicker>
