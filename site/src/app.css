@@ -13,16 +13,22 @@ header p { flex: 1 1 28rem; max-width: 46rem; color: var(--mist) }
 
 /* The map is as large as the window's height allows, and the circles keep in step with it. */
 .stage {
-  --map: clamp(26rem, 100dvh - 16rem, 52rem);
+  --map: clamp(23.5rem, 100dvh - 15.25rem, 52rem);
 
   /* In a short window, a disc shrinks to the room that the sliders leave. */
   --largest-disc: max(8rem, 100svh - var(--sliders-height) - 0.5rem);
   display: grid;
-  grid-template-columns: min(var(--map) * 0.41, 18vw) min(var(--map) * 1.04, 45vw) minmax(0, 30rem);
-  gap: 2.2vw;
-  justify-content: space-between;
+  grid-template-columns: min(max(var(--map) * 0.41, 14.25rem), 18vw) min(var(--map) * 1.04, 45vw) minmax(0, 30rem);
+  gap: 0.5rem 2.2vw;
+  place-content: center space-between;
   align-items: center;
-  padding: 1rem var(--margin);
+  padding: 0.6rem var(--margin);
+}
+
+/* The story runs under both the map and the picture, where it takes the least height. */
+@media (width > 60rem) {
+  .stage > :global(:first-child) { grid-row: 1 / 3 }
+  .stage :global(.story) { grid-area: 2 / 2 / 3 / 4 }
 }
 
 /* The sliders lie over the foot of the window, so whatever is scrolled to must stop above them. */
@@ -32,6 +38,5 @@ header p { flex: 1 1 28rem; max-width: 46rem; color: var(--mist) }
   .stage { grid-template-columns: minmax(0, 40rem); justify-content: center; gap: 0.9rem }
 
   /* The picture comes straight after the map, so that both can be seen at once. */
-  .river { display: contents }
-  .river :global(.story) { order: 1 }
+  .stage :global(.story) { order: 1 }
 }

@@ -16,7 +16,8 @@ view Page() {
     </header>
     <div class="stage">
       <Circle/>
-      <div class="river"><TransitMap/><Story/></div>
+      <TransitMap/>
+      <Story/>
       <Viewer/>
     </div>
     <Sliders/>

@@ -1,5 +1,6 @@
-import test_tabs { css, open_tab }
-import ./reading { counts, tallies }
+import test_tabs { BrowserTab, css, open_tab, wait }
+import ./geometry { Point }
+import ./reading { counts, handful, open_following, slide_to_year, tallies }
 
 with test_tabs
 
@@ -77,6 +78,97 @@ test "in any window, tabbing either way shows each control, and a slider scrolls
       control = tab.bounding_box(css(":focus"))
       sliders = tab.bounding_box(css("[aria-label=Sliders]"))
       expect 0.0 <= control.y and control.y + control.height <= sliders.y
+    }
+  }
+}
+
+fn expect_in_view(tab: BrowserTab, selector: Str, count: Int) {
+  sliders = tab.bounding_box(css("[aria-label=Sliders]"))
+  boxes = tab.bounding_boxes(css(selector))
+  expect boxes.size == count
+  for box in boxes {
+    expect 0.0 <= box.y and box.y + box.height <= sliders.y
+    expect 0.0 <= box.x and box.x + box.width <= sliders.width
+  }
+}
+
+// Between them, these sweeps, years and places have the longest captions, buttons and stories.
+const wordy_scenes: List<(Int, Int, Text)> = [
+  (3, 24, "Sea"), (22, 60, "Footbridge"), (55, 60, "Ferry Landing"),
+  (55, 0, "Pouring Steps"), (55, 9, "Travelers"),
+]
+
+test "on a laptop, every button and the story are whole above the sliders, with no scrolling" {
+  set_time_limit(300s)
+  (width, height) = each((1380, 860), (1280, 620))
+  tab = open_tab("/")
+  tab.resize(width, height)
+  everything = "h1, .stage button, .story p, figcaption"
+  expect_in_view(tab, everything, 20)
+  for choice in ["Follow a grain", handful, "Let it go"] {
+    tab.click(choice)
+    for (minutes, year, place) in wordy_scenes {
+      tab.type("Sweeping", "{minutes}")
+      slide_to_year(tab, year)
+      tab.click(place)
+      expect_in_view(tab, everything, 20)
+      expect tab.bounding_box(css("main")).height == F64(height)
+    }
+  }
+}
+
+test "on a phone, a touched stop's picture and both buttons stay in view while a stack is laid" {
+  set_time_limit(300s)
+  (width, height) = each((844, 390), (390, 800))
+  tab = open_tab("/")
+  tab.resize(width, height)
+  tab.click(each("One grain", handful))
+  for (minutes, year, place) in wordy_scenes {
+    tab.type("Sweeping", "{minutes}")
+    slide_to_year(tab, year)
+    tab.click(css("h1"))
+    tab.click(place)
+    expect_in_view(tab, "#picture, #viewer button", 3)
+
+    before = tab.bounding_boxes(css("#map, #picture"))
+    tab.click("Lay all pictures together")
+    for _ in 0..10 {
+      expect_in_view(tab, "#picture, #viewer button", 3)
+      expect tab.bounding_boxes(css("#map, #picture")) == before
+      wait(450ms)
+    }
+  }
+}
+
+test "starting a group moves no drawing or button from under the visitor's finger" {
+  set_time_limit(120s)
+  (width, height) = each((1380, 860), (1280, 620), (844, 390), (390, 800))
+  tab = open_tab("/")
+  tab.resize(width, height)
+  tab.click("One grain")
+  targets = css("#laid, #picture, #map, .story button, #viewer button")
+  before = tab.bounding_boxes(targets)
+  tab.click(handful)
+  expect tab.bounding_boxes(targets) == before
+}
+
+test "in any window, the names and numbers are whole on the map, and none overlaps another" {
+  set_time_limit(300s)
+  tab = open_following(handful, Point { x: 6, y: -3 })
+  for (minutes, rain, year) in [(3, 4, 0), (3, 0, 12), (3, 4, 60), (55, 8, 60)] {
+    tab.type("Sweeping", "{minutes}")
+    tab.type("Rains", "{rain}")
+    slide_to_year(tab, year)
+    for (width, height) in windows {
+      tab.resize(width, height)
+      map = tab.bounding_box(css("#map"))
+      labels = tab.bounding_boxes(css("#map :is(.name, .count, .tally)"))
+      expect labels.size == 30
+      for at, label in labels {
+        expect not labels[..at].any(other => other.overlaps(label))
+        expect map.x <= label.x and label.x + label.width <= map.x + map.width
+        expect map.y <= label.y and label.y + label.height <= map.y + map.height
+      }
     }
   }
 }

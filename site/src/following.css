@@ -21,8 +21,8 @@ circle { fill: none; vector-effect: non-scaling-stroke }
   white-space: nowrap;
 }
 
-.story { display: flex; flex-wrap: wrap; gap: 0.4rem 1rem; align-items: center; margin-top: 0.5rem; color: var(--mist) }
-.story p { flex: 1 1 20rem; min-height: 2lh; align-content: center }
+.story { display: flex; flex-wrap: wrap; gap: 0.4rem 1rem; align-items: center; color: var(--mist) }
+.story p { flex: 1 1 17rem; min-height: 2lh; align-content: center }
 
 .controls { display: flex; flex-wrap: wrap; gap: 0.4rem; align-items: center }
 

@@ -3,10 +3,10 @@ import ./mandala { Board, Grain, Spot, grain_count }
 import ./pictures { Picture, Timetable, places }
 import ./river { Stop, Week }
 
-pub table Amount | label: Str       | size: Size {
-  grain          | "One grain"      | 1
-  pinch          | "Pinch of 100"   | 100
-  handful        | "Handful of 400" | 400
+pub table Amount | label: Str  | size: Size {
+  grain          | "One grain" | 1
+  pinch          | "Pinch"     | 100
+  handful        | "Handful"   | 400
 }
 
 pub fn around(followed: Grain, laid: [Grain], size: Size) -> List<Grain> {

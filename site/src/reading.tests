@@ -114,12 +114,18 @@ pub fn key_toward(from: Point, to: Point) -> Str {
 // Follows the grain that was laid at `home`, by the arrow keys.
 pub fn steer_to(tab: BrowserTab, home: Point) {
   tab.press_in(css("#laid"), "up")
-  while ring(tab, "#laid") != home { tab.press(key_toward(ring(tab, "#laid"), home)) }
+  for _ in 0..300 {
+    here = ring(tab, "#laid")
+    if here == home { return }
+    tab.press(key_toward(here, home))
+  }
+
+  panic("the arrows found no grain there")
 }
 
 pub const petal = Point { x: 713, y: -296 }
-pub const pinch = "Pinch of 100"
-pub const handful = "Handful of 400"
+pub const pinch = "Pinch"
+pub const handful = "Handful"
 
 // Opens the page, and follows a pinch or a handful round the grain that was laid at `home`.
 pub fn open_following(amount: Str, home: Point) -> BrowserTab {

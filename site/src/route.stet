@@ -90,14 +90,13 @@ pub fn Line.position(self, spot: Spot, distance: Int, rain: Rain) -> Point {
 
 // Dots are painted a color at a time, so in a crowd the last color would hide the rest. Dealing the
 // travelers into layers gives each color its turn on top.
-const layer_count = 12
-
 pub fn Line.afloat(
   self,
   travelers: Picture,
   journeys: Timetable,
   rain: Rain,
   week: Week,
+  layer_count: Size = 12,
 ) -> List<Dots> {
   var layers = List.filled(layer_count, Dots())
   for i, spot in travelers.spots {

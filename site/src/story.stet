@@ -20,7 +20,7 @@ pub fn tell(color: Color, journey: Journey, week: Week) -> Text {
 pub fn tell_ending(amount: Amount, ending: Ending, unswept: Ending?) -> Text {
   (fullest, most) = (ending.fullest.title, words.grains(ending.most))
   gets = if ending.fullest is :steps | :mangroves { "get" } else { "gets" }
-  reach = "This {amount.name} ends up at {words.stops(ending.stops)}."
+  reach = "This {amount.name} of {amount.size} ends up at {words.stops(ending.stops)}."
   told = if ending.stops == 1 {
     "All {most} of this {amount.name} end up at the {fullest}."
   } else if ending.is_tie {

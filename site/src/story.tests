@@ -10,12 +10,12 @@ test "a group's story tells of the end, so it's the same in every year" with tes
   for year in [0, 24, 60] {
     slide_to_year(tab, year)
     expect told(tab)
-      == "This pinch ends up at 2 stops. The Water Mill gets the most, with 52 grains. Unswept, it would have ended up at 2 stops."
+      == "This pinch of 100 ends up at 2 stops. The Water Mill gets the most, with 52 grains. Unswept, it would have ended up at 2 stops."
   }
 
   tab.type("Sweeping", "55")
   expect told(tab)
-    == "This pinch ends up at all nine stops. The Sea gets the most, with 19 grains. Unswept, it would have ended up at 2 stops."
+    == "This pinch of 100 ends up at all nine stops. The Sea gets the most, with 19 grains. Unswept, it would have ended up at 2 stops."
   tab.click("One grain")
   expect told(tab).starts_with("This jade grain reached the Rice Terrace")
 }
@@ -25,7 +25,7 @@ test "the brushes aren't said to spread a group that they gathered" with test_ta
   slide_to_year(tab, 60)
   expect tallies(tab) == [0, 0, 0, 0, 0, 0, 11, 67, 22, 0]
   expect told(tab)
-    == "This pinch ends up at 3 stops. The Mangroves get the most, with 67 grains. Unswept, it would have ended up at all nine stops."
+    == "This pinch of 100 ends up at 3 stops. The Mangroves get the most, with 67 grains. Unswept, it would have ended up at all nine stops."
 }
 
 test "a handful on the rim is a full one, and with no sweeping there's no comparison"
@@ -35,7 +35,8 @@ test "a handful on the rim is a full one, and with no sweeping there's no compar
   tab.type("Sweeping", "0")
   slide_to_year(tab, 60)
   expect tallies(tab) == [186, 0, 0, 0, 0, 0, 0, 0, 214, 0]
-  expect told(tab) == "This handful ends up at 2 stops. The Sea gets the most, with 214 grains."
+  expect told(tab)
+    == "This handful of 400 ends up at 2 stops. The Sea gets the most, with 214 grains."
 }
 
 test "no stop is said to get the most if it gets them all, or ties" with test_tabs {
@@ -48,7 +49,7 @@ test "no stop is said to get the most if it gets them all, or ties" with test_ta
   slide_to_year(tab, 60)
   expect tallies(tab) == [0, 50, 50, 0, 0, 0, 0, 0, 0, 0]
   expect told(tab)
-    == "This pinch ends up at 2 stops. The Footbridge gets 50 grains, as many as any. Unswept, it would have ended up at 1 stop."
+    == "This pinch of 100 ends up at 2 stops. The Footbridge gets 50 grains, as many as any. Unswept, it would have ended up at 1 stop."
   tab.type("Sweeping", "0")
   expect tallies(tab)[1] == 100
 }
@@ -65,7 +66,12 @@ test "in any rains, the story's stops are those that the map ends with, swept or
     unswept = words.stops(tallies(tab).count(tally => tally > 0))
     tab.type("Sweeping", "1")
     swept = words.stops(tallies(tab).count(tally => tally > 0))
-    opening = if swept == "1 stop" { "All 400 grains" } else { "This handful ends up at {swept}." }
+    opening = if swept == "1 stop" {
+      "All 400 grains"
+    } else {
+      "This handful of 400 ends up at {swept}."
+    }
+
     expect told(tab).starts_with(opening)
     expect told(tab).ends_with("would have ended up at {unswept}.")
     _ = comparisons.add(unswept)

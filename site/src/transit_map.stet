@@ -23,7 +23,10 @@ pub view TransitMap() {
   live travelers = pictures.find(scene.gallery, :traveling)
   live afloat = @line.afloat(@travelers, scene.journeys, scene.rain, scene.week)
   live members = pictures.find(following.parts, :traveling)
-  live members_afloat = @line.afloat(@members, scene.journeys, scene.rain, scene.week)
+
+  // A group is a smaller crowd, and every layer costs time in every frame.
+  live members_afloat =
+    @line.afloat(@members, scene.journeys, scene.rain, scene.week, layer_count: 4)
 
   <section id="map" aria-label="The river">
     <svg viewBox="0 0 {map_width} {map_height}" aria-hidden="true">
@@ -95,6 +98,9 @@ view Station(picture: Picture, tally_id: HtmlName) {
     aria-pressed={looking.shown_places.has(picture.place)}
     on.click={
       looking.visit(picture.place)
+
+      // If the window is too small for the words and the buttons too, the picture comes first.
+      Window.scroll_into_view("viewer")
       Window.scroll_into_view("picture")
     }
   >

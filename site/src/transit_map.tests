@@ -1,6 +1,8 @@
 import test_tabs { BrowserTab, css, open_tab }
 import ./pattern { Color }
-import ./reading { counts, drawn, in_order, number, painted, roundel, slide_to_year }
+import ./reading {
+  counts, drawn, handful, in_order, number, open_following, painted, roundel, slide_to_year,
+}
 
 with test_tabs
 
@@ -36,17 +38,17 @@ fn stroke_width(tab: BrowserTab, selector: Str) -> F64 {
   F64(number(tab.attribute(css(selector), "stroke-width") else ""))
 }
 
-fn traveler_width(tab: BrowserTab) -> F64 {
-  width = stroke_width(tab, "#afloat > g:first-of-type")
-  expect tab.count(css("#afloat > g:not([stroke-width='{width.to_fixed(0)}'])")) == 0
+fn traveler_width(tab: BrowserTab, sheet: Str = "#afloat") -> F64 {
+  width = stroke_width(tab, "{sheet} > g:first-of-type")
+  expect tab.count(css("{sheet} > g:not([stroke-width='{width.to_fixed(0)}'])")) == 0
   width
 }
 
 // Each color's share of the sand that shows on the river, over its share of the grains that are
 // there. That's 1 for a color that's hidden no more and no less than the others.
-fn prominence(tab: BrowserTab) -> Map<Color, F64> {
-  afloat = painted(tab, "#afloat")
-  reach = traveler_width(tab) / 2.0
+fn prominence(tab: BrowserTab, sheet: Str = "#afloat") -> Map<Color, F64> {
+  afloat = painted(tab, sheet)
+  reach = traveler_width(tab, sheet: sheet) / 2.0
 
   // This paints the dots onto points that are 4 apart.
   var on_top = Map<Point, Color>()
@@ -72,6 +74,14 @@ test "a crowded river doesn't turn white" {
   tab.type("Rains", "0")
   slide_to_year(tab, 10)
   expect prominence(tab).get(:chalk) is some(chalk) and chalk < 1.2
+}
+
+test "nor does a handful from the rim that sets out together" {
+  set_time_limit(120s)
+  tab = open_following(handful, Point { x: 896, y: -252 })
+  slide_to_year(tab, 5)
+  expect drawn(tab, "#members-afloat").size > 200
+  expect prominence(tab, sheet: "#members-afloat").get(:chalk) is some(chalk) and chalk < 1.2
 }
 
 test "in any rains, each color shows on the river about as much as it's there" {
@@ -136,7 +146,14 @@ test "in any rains, the travelers spread out to the banks that are drawn, and st
 test "the travelers and the ring are drawn on sheets that line up with the river's" {
   set_time_limit(120s)
   tab = open_tab("/")
-  for sheet in ["#map > svg:has(.water)", "#afloat", "#followed"] {
+  tab.click(handful)
+  for sheet in [
+    "#map > svg:has(.water)",
+    "#afloat",
+    "#members-afloat",
+    "#members-passing",
+    "#followed",
+  ] {
     expect tab.bounding_box(css(sheet)) == tab.bounding_box(css("#map"))
     expect tab.attribute(css(sheet), "viewBox") == "0 0 3200 3050"
   }
