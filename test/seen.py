@@ -74,10 +74,14 @@ class Screenshot:
 class Drawing:
     """An <svg>: where it is in the window, and the dots that it says it has."""
 
-    def __init__(self, description, screenshot):
+    def __init__(self, description, screenshot, is_roundel=False):
         box, view_box, *paths = description.split(",")
         self.screenshot = screenshot
-        self.x, self.y, self.width = map(float, box.split())
+        x, y, self.width = map(float, box.split())
+
+        # Chromium paints from a whole pixel. A roundel is placed by its center, and not its corner.
+        inset = self.width / 2 if is_roundel else 0
+        self.x, self.y = (math.floor(edge + inset + 0.5) - inset for edge in (x, y))
         self.left, self.top, self.units, _ = map(float, view_box.split())
         self.dots = {
             color: [(int(x), int(y)) for x, y in re.findall(r"M(-?\d+) (-?\d+)", path)]
@@ -115,7 +119,10 @@ def photograph(name, window, steps, question):
 def drawings(name, window, steps):
     question = f"{json.dumps(DRAWINGS)}.map(svg => describe(tab, svg))"
     screenshot, descriptions = photograph(name, window, steps, question)
-    return {svg: Drawing(text, screenshot) for svg, text in zip(DRAWINGS, descriptions, strict=True)}
+    return {
+        svg: Drawing(text, screenshot, svg in ROUNDELS)
+        for svg, text in zip(DRAWINGS, descriptions, strict=True)
+    }
 
 
 failures = []
@@ -215,4 +222,5 @@ def main():
     sys.exit("\n".join(failures) or 0)
 
 
-main()
+if __name__ == "__main__":
+    main()

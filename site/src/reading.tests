@@ -135,10 +135,11 @@ pub fn open_following(amount: Str, home: Point) -> BrowserTab {
   tab
 }
 
-// An <svg>'s place in the window, its viewBox and its paths, for test/seen.py.
-pub fn describe(tab: BrowserTab, svg: Str) -> Text {
+// An <svg>'s place in the window, its viewBox and its paths, for the scripts in test/. If it has
+// several sets of dots, `part` selects one of them.
+pub fn describe(tab: BrowserTab, svg: Str, part: Str = "") -> Text {
   box = tab.bounding_box(css(svg))
   view_box = tab.attribute(css(svg), "viewBox") else panic("that isn't a drawing")
-  paths = paths_in(tab, svg)
+  paths = paths_in(tab, "{svg} {part}".trim())
   "{box.x} {box.y} {box.width},{view_box},{paths.join(",")}"
 }
