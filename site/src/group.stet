@@ -37,13 +37,7 @@ proof fn the_first_few_are_counted_once(laid: [Grain], in_turn: [Grain], size: I
 
   if laid.all_distinct(grain => grain.home) {
     spec rest = in_turn[size..]
-    permutation_distinct(laid, in_turn, grain => grain.home)
-    permutation_filter(laid, in_turn, grain => first.has(grain))
-    prove every grain in rest { not first.has(grain) }
     prove rest.count(grain => first.has(grain)) == 0
-    prove first.count(grain => first.has(grain)) == size
-    prove in_turn == first + rest
-    count_join(first, rest, grain => first.has(grain))
   }
 }
 

@@ -19,8 +19,8 @@ pub proof fn the_numbers_add_up_to_the_size(
   spec members = around(followed, original, size)
   claim parts(spots_on(sand, members), sand, journeys, week).sum(part => part.grains.size) == size
 
+  // Sweeping loses no grain, so there's a spot for each member. Each spot is then counted once.
   spec spots = spots_on(sand, members)
-  permutation_filter(sand, original, grain => members.has(grain))
   a_spot_for_each_member(members, sand, grain_count)
   prove spots.size == size
   each_is_in_one_place(spots, journeys, week)
@@ -57,8 +57,8 @@ pub proof fn the_followed_grain_is_a_member(followed: Grain, size: Size, origina
     original.all_distinct(grain => grain.home)
   claim around(followed, original, size).has(followed)
 
+  // Either it's the first member, or it has more right to a place than the first member has.
   spec first = around(followed, original, size)[0]
-  prove original.has(first)
   prove first.home == followed.home or group.comes_before(followed, followed, first)
 }
 
