@@ -20,14 +20,15 @@ It's HTML and SVG, written in Stet. Stet's pages are experimental, and this one 
 
 There are 12,800 grains. The brushes swap them between spots on the board, in round strokes. The board is scooped up clockwise, and the stops fill in turn, so each gets one wedge of the *swept* board. The river never looks at a grain's color or home, so whatever picture a stop holds comes from the mixing.
 
-In site/src, the rules are in `mandala`, `sweep`, `river` and `pictures`, and the main proof is in `nothing_lost`. `likeness` and `gaps` choose a stop's caption, from all the grains that it will end up with. The caption waits until enough have arrived to show that. The state is in `scene`, `looking` and `following`, and the views start at `app`.
+In site/src, the rules are in `mandala`, `sweep`, `river` and `pictures`, and the main proof is in `nothing_lost`. `likeness` and `gaps` choose a stop's caption, from all the grains that it will end up with. The caption waits until enough have arrived to show that. `group` finds a followed grain's neighbors and where they go, and `group_adds_up` has its proofs. The state is in `scene`, `looking` and `following`, and the views start at `app`.
 
 ## Following a group
 
 - A pinch is 100 grains and a handful is 400: the followed grain, and those laid nearest to it in the whole mandala. Of two equally near, the higher comes first, and then the one further left. Only another grain or another size changes the members.
 - Choosing a pinch or a handful while nothing is followed picks a grain, even if that size was already chosen. Letting go keeps the size.
 - The group stands out in every drawing, and the other grains recede. Totals, captions and the wash still describe all the sand.
-- Each place, and the large picture, has a badge with its number of the group.
+- A member that's passing under a stop's small picture shows through it faintly, and still counts as a traveler. The followed grain's ring is finer in a group, and wider in a small picture, so that it doesn't hide the others.
+- Each place, and the large picture, has a badge with its number of the group. A screen reader gets a place's number as its button's description.
 - The story tells how many stops the group ends up at, and which gets the most. In a tie it names the one furthest upstream. After any sweeping it adds how many stops that would be unswept, and never says that the brushes spread or gathered them.
 
 ## The rules
@@ -47,13 +48,18 @@ In site/src, the rules are in `mandala`, `sweep`, `river` and `pictures`, and th
 - A stop is never called a wedge or ribbons if it ends up with no gap, and with a fifth of an even share in every patch.
 - Once a stop is called a wedge, ribbons or whole, it's called the same in every later week. When all its sand is there, it's never too soon to say.
 - From any grain in a picture, one of the arrows leads closer to any other, so they can reach them all.
+- A group never leaves out a grain for one that was laid further off, or as near but lower, or as near and as high but further right.
+- A group has its followed grain, and its ten numbers add up to its size. Both rest on no two grains having the same home, which is only tested.
+- A place's part of a group is just the members that are in its picture.
+- A group's story counts the stops that have members after 60 years. It picks one that has as many as any, the furthest upstream of those, and knows whether that's a tie.
 
-**Where the proofs stop.** They're about the values that the rules work out. They don't cover passing the sliders and keys to the rules, turning a distance into a point on the map, a caption's wording, or anything that's drawn. Nor do they say that the brushes mix the sand, that the patches are equal and compact, or what tells a wedge from ribbons. All of that is only tested.
+**Where the proofs stop.** They're about the values that the rules work out. They don't cover passing the sliders, keys and chosen size to the rules, turning a distance into a point on the map, the wording of a caption or a story, or anything that's drawn. Nor do they say that the brushes mix the sand, that the patches are equal and compact, or what tells a wedge from ribbons. All of that is only tested.
 
 **Only tested,** for every such sweep in every strength of rain:
 
 - After a brief sweep (up to 8 minutes), the footbridge has only a torn wedge, in every week once there's enough sand to tell.
 - After a patient one (45 minutes or more), every stop ends up with grains from all over the circle, and in no week is it called a wedge or ribbons. One below the steps is called whole by the time that it has 750 grains.
+- After a patient one, each of the 12,800 handfuls ends up at all nine stops.
 - After any sweep, a caption speaks for every scoop only if every stop ends up whole.
 
 **Only tested,** at chosen settings:
@@ -61,19 +67,24 @@ In site/src, the rules are in `mandala`, `sweep`, `river` and `pictures`, and th
 - The page draws what the rules work out. Page tests read back the dots, counts and captions, and compare the drawings with the rules, and the full stack with the original, dot by dot.
 - Sliding back in time retraces the same journeys. The scene is worked out afresh from the three sliders, and page tests compare the drawings before and after.
 - The wash is made from the shown picture's grains alone, at every place and in a stack.
+- Following a group changes no picture's sand, total, caption or wash. The grains that stand out are its members, and match the badges. Letting go restores every drawing.
 - Travelers stay between the banks. That's tried in every strength of rain: on the page at one moment, and in the rules for every lane along the whole river.
 - On a crowded river, each color shows about as much as it's there.
 - Dots of each color can be seen in every drawing, and so can the wash, the river and a followed grain's rings. test/seen.py looks for them in screenshots, so plain `stet test` doesn't check this.
+- A handful is bright, on a phone too, and the other grains and the wash still show. test/seen_group.py checks that in screenshots.
 - A whole may have one patch with under a fifth of an even share, if that has a tenth.
 - No two grains have the same home.
 - The controls work, including when one interrupts another.
-- The page fits, and a touched stop's picture and each control that's tabbed to are clear of the sliders, in 16 windows from 320 by 300 pixels up. They include phones on their sides.
+- The page fits, and a touched stop's picture and each control that's tabbed to are clear of the sliders, in 16 windows from 320 by 300 pixels up. They include phones on their sides. In all of them, no name or number on the map overlaps another.
+- At 1380 by 860 and 1280 by 620, every button and the story are above the sliders with no scrolling. At 844 by 390 and 390 by 800, a touched stop's picture and its two buttons are in view, and stay put while a stack is laid.
+
+**Measured by hand:** with no GPU, Play's busiest frames take about an eighth longer with a handful than without.
 
 **Checked as the page runs:** the mandala is laid with exactly 12,800 grains, all inside the circle.
 
 ## Stet's parts
 
-The page uses the starter's look, icons, and the browser's own sliders. It leaves these:
+The page uses the starter's look, with its segmented buttons for the three sizes, icons, and the browser's own sliders. It leaves these:
 
 - widgets/tabs, since the stops are scattered over a map, and several are chosen at once in a stack.
 - widgets/range_slider, which is for two thumbs.
