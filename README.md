@@ -22,12 +22,20 @@ There are 12,800 grains. The brushes swap them between spots on the board, in ro
 
 In site/src, the rules are in `mandala`, `sweep`, `river` and `pictures`, and the main proof is in `nothing_lost`. `likeness` and `gaps` choose a stop's caption, from all the grains that it will end up with. The caption waits until enough have arrived to show that. `group` finds a followed grain's neighbors and where they go, and `group_adds_up` has its proofs. The state is in `scene`, `looking` and `following`, and the views start at `app`.
 
+## Laying the pictures together
+
+- The pictures are laid from the Pouring Steps down to the Sea, and then the Travelers'. Turns are 450 ms apart, and the first comes at once.
+- A picture with fewer than 100 grains gets no turn, pause or heading. That goes by the totals on the map at each press, whatever the sliders or Play do next, and never by a group's numbers.
+- The last turn is headed "All Together", and has the closing caption, even if it's the only one.
+- A skipped picture's grains aren't left out. They come in with the next turn, or with the last if none follows, so "All Together" always has all 12,800.
+
 ## Following a group
 
 - A pinch is 100 grains and a handful is 400: the followed grain, and those laid nearest to it in the whole mandala. Of two equally near, the higher comes first, and then the one further left. Only another grain or another size changes the members.
 - Choosing a pinch or a handful while nothing is followed picks a grain, even if that size was already chosen. Letting go keeps the size.
 - The group stands out in every drawing, and the other grains recede. Totals, captions and the wash still describe all the sand.
-- A member that's passing under a stop's small picture shows through it faintly, and still counts as a traveler. The followed grain's ring is finer in a group, and wider in a small picture, so that it doesn't hide the others.
+- The only grains seen in a small picture are that place's own. A member that's passing under one is hidden, like any other traveler, and still counts as a traveler. The followed grain's ring still shows there.
+- The followed grain's ring is finer in a group, and wider in a small picture, so that it doesn't hide the others.
 - Each place, and the large picture, has a badge with its number of the group. A screen reader gets a place's number as its button's description.
 - The story tells how many stops the group ends up at, and which gets the most. In a tie it names the one furthest upstream. After any sweeping it adds how many stops that would be unswept, and never says that the brushes spread or gathered them.
 
