@@ -3,6 +3,7 @@ import ./captions { Sight }
 import ./pictures { Picture, places }
 import ./river { Place }
 import ./scene
+import ./turns
 
 const time_to_lay_a_picture = 450ms
 
@@ -39,8 +40,10 @@ pub fn visit(chosen: Place) {
 pub action lay_together() {
   skip if running
 
-  for count in 1..=places.size {
-    @stacked = count
+  // The turns are settled now, whatever the sliders do while they're taken.
+  heights = turns.heights(scene.gallery)
+  for height in heights {
+    @stacked = height
     await sleep(time_to_lay_a_picture)
   }
 }

@@ -1,5 +1,5 @@
-import test_tabs { css, open_tab, wait }
-import ./reading { counts, drawn, in_order, roundel }
+import test_tabs { BrowserTab, css, open_tab, wait }
+import ./reading { counts, drawn, in_order, open_following, petal, pinch, roundel, slide_to_year }
 
 with test_tabs
 
@@ -54,4 +54,148 @@ test "a stack that's taken apart goes back to the last stop, and can be laid afr
   expect tab.texts(css("#viewer h2")) == ["Pouring Steps"]
   wait(5s)
   expect tab.is_visible("All Together")
+}
+
+fn heading(tab: BrowserTab) -> Text { tab.texts(css("#viewer h2"))[0] }
+
+fn is_closing(tab: BrowserTab) -> Bool {
+  tab.has_text(css(".caption"), "Every grain is somewhere.")
+}
+
+// Lays the pictures together, and gives each turn's heading and number of dots. Each turn must last
+// 450 ms, and only the last may have the closing caption.
+fn watch_turns(tab: BrowserTab) -> List<(Text, Int)> {
+  tab.click("Lay all pictures together")
+  var seen = List<(Text, Int)>()
+  for _ in places {
+    (title, size) = (heading(tab), drawn(tab, "#picture").size)
+    seen.push((title, size))
+    expect tab.has_text(css(".share"), "{size.with_commas()} ")
+    expect is_closing(tab) == (title == "All Together")
+    if is_closing(tab) { break }
+
+    wait(449ms)
+    expect heading(tab) == title
+    wait(1ms)
+  }
+
+  seen
+}
+
+test "at 5 years, the seven empty stops get no turn" {
+  tab = open_tab("/")
+  slide_to_year(tab, 5)
+  expect counts(tab) == [9657, 248, 0, 0, 0, 0, 0, 0, 0, 2895]
+  expect watch_turns(tab)
+    == [("Pouring Steps", 9657), ("+ Footbridge", 9905), ("All Together", 12_800)]
+}
+
+test "just poured, the pictures are all together at once" {
+  tab = open_tab("/")
+  slide_to_year(tab, 0)
+  expect watch_turns(tab) == [("All Together", 12_800)]
+  expect tab.is_visible("Take the pictures apart")
+}
+
+test "a stop with exactly 100 grains gets its turn" {
+  tab = open_tab("/")
+  tab.type("Rains", "0")
+  slide_to_year(tab, 10)
+  expect counts(tab)[2] == 100
+  expect watch_turns(tab) == [
+    ("Pouring Steps", 6663), ("+ Footbridge", 7319), ("+ Water Mill", 7419),
+    ("All Together", 12_800),
+  ]
+}
+
+test "when nothing is afloat, the sea's turn is the last" {
+  set_time_limit(120s)
+  tab = open_tab("/")
+  slide_to_year(tab, 60)
+  seen = watch_turns(tab)
+  expect seen.size == 9 and seen[7..] == [("+ Mangroves", 10_208), ("All Together", 12_800)]
+}
+
+test "a skipped stop's few grains are in the full stack, and it can still be visited" {
+  tab = open_tab("/")
+  slide_to_year(tab, 3)
+  expect counts(tab) == [11_926, 11, 0, 0, 0, 0, 0, 0, 0, 863]
+  expect watch_turns(tab) == [("Pouring Steps", 11_926), ("All Together", 12_800)]
+  expect drawn(tab, "#picture") == drawn(tab, "#laid")
+
+  tab.click("Footbridge")
+  expect heading(tab) == "Footbridge" and drawn(tab, "#picture").size == 11
+}
+
+test "so are the last few travelers" {
+  set_time_limit(120s)
+  tab = open_tab("/")
+  tab.type("Rains", "0")
+  slide_to_year(tab, 59)
+  expect counts(tab)[9] == 30
+  seen = watch_turns(tab)
+  expect seen.size == 9 and seen[7].0 == "+ Mangroves"
+  expect drawn(tab, "#picture") == drawn(tab, "#laid")
+}
+
+test "an empty stop comes back when the stack is taken apart, and the next press decides afresh" {
+  set_time_limit(120s)
+  tab = open_tab("/")
+  slide_to_year(tab, 5)
+  tab.click("Sea")
+  tab.click("Lay all pictures together")
+  wait(500ms)
+  expect heading(tab) == "+ Footbridge"
+  tab.click("Take the pictures apart")
+  for _ in 0..2 {
+    expect heading(tab) == "Sea" and drawn(tab, "#picture").is_empty()
+    wait(5s)
+  }
+
+  slide_to_year(tab, 24)
+  expect watch_turns(tab).map(turn => turn.0) == [
+    "Pouring Steps", "+ Footbridge", "+ Water Mill", "+ Rice Terrace", "+ Gorge Pool",
+    "+ Little Sandbar", "+ Ferry Landing", "+ Mangroves", "+ Sea", "All Together",
+  ]
+}
+
+test "a group's numbers don't decide the turns" {
+  set_time_limit(120s)
+  tab = open_following(pinch, petal)
+  tab.type("Sweeping", "55")
+  slide_to_year(tab, 5)
+  tab.click("Lay all pictures together")
+  for (title, so_far) in [("Pouring Steps", 76), ("+ Footbridge", 78), ("All Together", 100)] {
+    expect heading(tab) == title and tab.texts(css("#viewer .tally")) == ["{so_far} of the pinch"]
+    wait(450ms)
+  }
+}
+
+test "a slider that's moved after the press neither adds a turn nor takes one away" {
+  tab = open_tab("/")
+  slide_to_year(tab, 5)
+  tab.click("Lay all pictures together")
+  slide_to_year(tab, each(0, 24))
+  for title in ["Pouring Steps", "+ Footbridge", "All Together"] {
+    expect heading(tab) == title
+    wait(450ms)
+  }
+
+  expect drawn(tab, "#picture") == drawn(tab, "#laid")
+}
+
+test "while the years pass, the turns go by the totals at the press" {
+  set_time_limit(120s)
+  tab = open_tab("/")
+  tab.set_frame_rate(10)
+  slide_to_year(tab, 3)
+  tab.click("Play")
+  wait(1800ms)
+  expect counts(tab)[1] >= 100 and counts(tab)[2] < 100
+
+  tab.click("Lay all pictures together")
+  wait(500ms)
+  expect heading(tab) == "+ Footbridge" and counts(tab)[2] >= 100
+  wait(450ms)
+  expect heading(tab) == "All Together" and drawn(tab, "#picture") == drawn(tab, "#laid")
 }
