@@ -33,17 +33,21 @@ def each_dot(drawing):
     return [(dot, SAND[color]) for color, dots in drawing.dots.items() for dot in dots]
 
 
+def on_open_water(page, dots):
+    river, discs = page["river"][0], [page[svg][0] for svg in ROUNDELS]
+    return [
+        (dot, color) for dot, color in dots
+        if all(
+            math.dist(river.in_window(dot), disc.in_window((0, 0))) > 0.62 * disc.width
+            for disc in discs
+        )
+    ]
+
+
 def expect_group_to_stand_out(scene, page):
-    discs = [page[svg][0] for svg in ROUNDELS]
     for name, (group, everything) in page.items():
         def in_the_open(dots):
-            return [
-                (dot, color) for dot, color in dots
-                if name != "river" or all(
-                    math.dist(group.in_window(dot), disc.in_window((0, 0))) > 0.62 * disc.width
-                    for disc in discs
-                )
-            ]
+            return on_open_water(page, dots) if name == "river" else dots
 
         # Members lie under each other and the ring, most of all in a roundel.
         members = in_the_open(each_dot(group))
@@ -58,9 +62,9 @@ def expect_group_to_stand_out(scene, page):
         typical = strengths[len(strengths) // 2]
         expect(0.25 < typical < 0.7, f"{scene}: the rest is {typical:.0%} as bright in {name}")
 
-    # Only a rim is pale in all of red, green and blue. It must show even under a roundel.
+    # Only a rim is pale in all of red, green and blue.
     river, _ = page["river"]
-    for (x, y), _ in each_dot(river):
+    for (x, y), _ in on_open_water(page, each_dot(river)):
         rim = [(x + 17 * math.cos(step), y + 17 * math.sin(step)) for step in range(19)]
         is_crowded = sum(math.dist((x, y), dot) < 32 for dot, _ in each_dot(river)) > 1
         pale = sum(min(river.pixel(point)) > 120 for point in rim)
@@ -81,4 +85,5 @@ def main():
     sys.exit("\n".join(failures) or 0)
 
 
-main()
+if __name__ == "__main__":
+    main()

@@ -296,12 +296,24 @@ test "each picture keeps all its sand, and the members that it counts stand out 
 
   afloat = drawn(plain, "#afloat")
   expect drawn(tab, "#afloat") == afloat
-  for sheet in ["#members-afloat", "#members-passing"] {
-    travelers = drawn(tab, sheet)
-    expect travelers.all(dot => afloat.has(dot))
-    expect rims(tab, sheet) == travelers.map(dot => dot.at)
-    expect colors(travelers) == colors(bright(tab, ".travelers"))
+  travelers = drawn(tab, "#members-afloat")
+  expect travelers.all(dot => afloat.has(dot))
+  expect rims(tab, "#members-afloat") == travelers.map(dot => dot.at)
+  expect colors(travelers) == colors(bright(tab, ".travelers"))
+}
+
+// test/seen_passing.py looks at the pixels of this scene.
+test "members that are passing under a stop count as travelers, and aren't drawn over it" {
+  set_time_limit(120s)
+  tab = open_following(handful, Point { x: -605, y: -308 })
+  slide_to_year(tab, 15)
+  expect tallies(tab) == [0, 0, 0, 0, 0, 0, 0, 0, 0, 400]
+  for title in tab.texts(css(".station:not(.travelers) .name")) {
+    expect bright(tab, "button[aria-label='{title}']").is_empty()
   }
+
+  expect bright(tab, ".travelers").size == 400 and drawn(tab, "#members-afloat").size == 400
+  expect tab.count(css(".station ~ svg path")) == 0 and tab.count(css(".station ~ svg .ring")) == 1
 }
 
 test "the swept board lights the group where the brushes left it, and its note says so" {

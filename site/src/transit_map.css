@@ -10,7 +10,6 @@ section {
 
 svg { position: absolute; inset: 0; width: 100%; height: 100%; pointer-events: none }
 #afloat, .bright { will-change: transform }
-#members-passing { opacity: 0.5 }
 .receding { opacity: 0.4 }
 
 polyline { fill: none; stroke-linejoin: round }

@@ -43,13 +43,21 @@ pub view TransitMap() {
       <Layers layers={@afloat} width={12}/>
     </svg>
     if following.has_group {
-      <MembersAfloat id="members-afloat" layers={@members_afloat}/>
+      <svg
+        id="members-afloat"
+        class="bright"
+        viewBox="0 0 {map_width} {map_height}"
+        aria-hidden="true"
+      >
+        <Rims
+          path={@members_afloat.map(layer => layer.path_of_all()).join("")}
+          width={member_width}
+        />
+        <Layers layers={@members_afloat} width={member_width}/>
+      </svg>
     }
+    // A roundel hides the travelers under it, so that the only grains seen there are its own.
     for i, picture in scene.gallery key i { <Station picture={picture} tally_id="tally-{i}"/> }
-    // Members that are passing under a roundel show through it, more faintly than its own.
-    if following.has_group {
-      <MembersAfloat id="members-passing" layers={@members_afloat}/>
-    }
     // This ring is drawn last, so that it still shows while its grain passes under a roundel.
     <svg id="followed" viewBox="0 0 {map_width} {map_height}" aria-hidden="true">
       if following.spot is some(spot) and @travelers.spots.has(spot) {
@@ -65,13 +73,6 @@ view Layers(layers: List<Dots>, width: Int) {
   for i, layer in layers key i {
     <Sand dots={layer} width={width} is_reversed={i % 2 == 1}/>
   }
-}
-
-view MembersAfloat(layers: List<Dots>, ...svg) {
-  <svg class="bright" viewBox="0 0 {map_width} {map_height}" aria-hidden="true" ...>
-    <Rims path={layers.map(layer => layer.path_of_all()).join("")} width={member_width}/>
-    <Layers layers={layers} width={member_width}/>
-  </svg>
 }
 
 fn position(place: Place) -> Point {

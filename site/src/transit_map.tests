@@ -147,13 +147,7 @@ test "the travelers and the ring are drawn on sheets that line up with the river
   set_time_limit(120s)
   tab = open_tab("/")
   tab.click(handful)
-  for sheet in [
-    "#map > svg:has(.water)",
-    "#afloat",
-    "#members-afloat",
-    "#members-passing",
-    "#followed",
-  ] {
+  for sheet in ["#map > svg:has(.water)", "#afloat", "#members-afloat", "#followed"] {
     expect tab.bounding_box(css(sheet)) == tab.bounding_box(css("#map"))
     expect tab.attribute(css(sheet), "viewBox") == "0 0 3200 3050"
   }
