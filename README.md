@@ -20,7 +20,7 @@ It's HTML and SVG, written in Stet. Stet's pages are experimental, and this one 
 
 There are 12,800 grains. The brushes swap them between spots on the board, in round strokes. The board is scooped up clockwise, and the stops fill in turn, so each gets one wedge of the *swept* board. The river never looks at a grain's color or home, so whatever picture a stop holds comes from the mixing.
 
-In site/src, the rules are in `mandala`, `sweep`, `river` and `pictures`, and the main proof is in `nothing_lost`. `likeness` and `gaps` choose a stop's caption, from all the grains that it will end up with. The caption waits until enough have arrived to show that. `group` finds a followed grain's neighbors and where they go, and `group_adds_up` has its proofs. The state is in `scene`, `looking` and `following`, and the views start at `app`.
+In site/src, the rules are in `mandala`, `sweep`, `river` and `pictures`, and the main proof is in `nothing_lost`. `likeness` and `gaps` choose a stop's caption, from all the grains that it will end up with. The caption waits until enough have arrived to show that. `group` finds a followed grain's neighbors and where they go, and `group_adds_up` has its proofs. `turns` decides which pictures get a turn when they're laid together. The state is in `scene`, `looking` and `following`, and the views start at `app`.
 
 ## Laying the pictures together
 
@@ -46,6 +46,8 @@ In site/src, the rules are in `mandala`, `sweep`, `river` and `pictures`, and th
 - Sweeping never loses, doubles or changes a grain.
 - Every grain is in exactly one picture: a stop's, or the travelers'.
 - All the pictures together hold exactly the grains that were laid, each with its first color and home.
+- When they're laid together, just those with 100 grains or more get a turn, in order. There's always a turn, and the last leaves no grain out.
+- With the sliders left alone, every turn adds at least 100 grains to the stack.
 - Sweeping never changes how many grains a place has.
 - Every grain starts at the Pouring Steps, never moves upstream, and is at rest after 60 years. One that has settled below the steps stays there.
 - No grain moves more than a fiftieth of the way between two stops in a week, and a traveler is always past the steps and short of its own stop.
@@ -61,7 +63,7 @@ In site/src, the rules are in `mandala`, `sweep`, `river` and `pictures`, and th
 - A place's part of a group is just the members that are in its picture.
 - A group's story counts the stops that have members after 60 years. It picks one that has as many as any, the furthest upstream of those, and knows whether that's a tie.
 
-**Where the proofs stop.** They're about the values that the rules work out. They don't cover passing the sliders, keys and chosen size to the rules, turning a distance into a point on the map, the wording of a caption or a story, or anything that's drawn. Nor do they say that the brushes mix the sand, that the patches are equal and compact, or what tells a wedge from ribbons. All of that is only tested.
+**Where the proofs stop.** They're about the values that the rules work out. They don't cover passing the sliders, keys and chosen size to the rules, turning a distance into a point on the map, the timing of the turns, the wording of a heading, a caption or a story, or anything that's drawn. Nor do they say that the brushes mix the sand, that the patches are equal and compact, or what tells a wedge from ribbons. All of that is only tested.
 
 **Only tested,** for every such sweep in every strength of rain:
 
@@ -74,19 +76,21 @@ In site/src, the rules are in `mandala`, `sweep`, `river` and `pictures`, and th
 
 - The page draws what the rules work out. Page tests read back the dots, counts and captions, and compare the drawings with the rules, and the full stack with the original, dot by dot.
 - Sliding back in time retraces the same journeys. The scene is worked out afresh from the three sliders, and page tests compare the drawings before and after.
+- The turns are settled at the press, come 450 ms apart, and have the right headings and captions.
 - The wash is made from the shown picture's grains alone, at every place and in a stack.
 - Following a group changes no picture's sand, total, caption or wash. The grains that stand out are its members, and match the badges. Letting go restores every drawing.
 - Travelers stay between the banks. That's tried in every strength of rain: on the page at one moment, and in the rules for every lane along the whole river.
 - On a crowded river, each color shows about as much as it's there.
 - Dots of each color can be seen in every drawing, and so can the wash, the river and a followed grain's rings. test/seen.py looks for them in screenshots, so plain `stet test` doesn't check this.
 - A handful is bright, on a phone too, and the other grains and the wash still show. test/seen_group.py checks that in screenshots.
+- No traveler shows through a stop's small picture, and the followed grain's ring does. test/seen_passing.py checks that in screenshots.
 - A whole may have one patch with under a fifth of an even share, if that has a tenth.
 - No two grains have the same home.
 - The controls work, including when one interrupts another.
 - The page fits, and a touched stop's picture and each control that's tabbed to are clear of the sliders, in 16 windows from 320 by 300 pixels up. They include phones on their sides. In all of them, no name or number on the map overlaps another.
 - At 1380 by 860 and 1280 by 620, every button and the story are above the sliders with no scrolling. At 844 by 390 and 390 by 800, a touched stop's picture and its two buttons are in view, and stay put while a stack is laid.
 
-**Measured by hand:** with no GPU, Play's busiest frames take about an eighth longer with a handful than without.
+**Measured by hand:** with no GPU, Play's busiest frames take about a twentieth longer with a handful than without.
 
 **Checked as the page runs:** the mandala is laid with exactly 12,800 grains, all inside the circle.
 
