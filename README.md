@@ -18,7 +18,7 @@ It's HTML and SVG, written in Stet. Stet's pages are experimental, and this one 
 
 ## How it works
 
-There are 12,800 grains. The brushes swap them between spots on the board, in round strokes. The board is scooped up clockwise, and the stops fill in turn, so each gets one wedge of the *swept* board. The river never looks at a grain's color or home, so whatever picture a stop holds comes from the mixing.
+There are 12,800 grains. The brushes swap them between spots on the board, in round strokes. The board is scooped up clockwise, and each stop gets one unbroken run of the pour, which is a wedge of the *swept* board. The river never looks at a grain's color or home, so whatever picture a stop holds comes from the mixing.
 
 In site/src, the rules are in `mandala`, `sweep`, `river` and `pictures`, and the main proof is in `nothing_lost`. `likeness` and `gaps` choose a stop's caption, from all the grains that it will end up with. The caption waits until enough have arrived to show that. `group` finds a followed grain's neighbors and where they go, and `group_adds_up` has its proofs. `turns` decides which pictures get a turn when they're laid together. The state is in `scene`, `looking` and `following`, and the views start at `app`.
 
@@ -41,31 +41,48 @@ In site/src, the rules are in `mandala`, `sweep`, `river` and `pictures`, and th
 
 ## The rules
 
-**Proved,** for every sweep, strength of rain and week:
+**Proved,** for every sweep, strength of rain and week.
 
-- Sweeping never loses, doubles or changes a grain.
+The sand and the river:
+
+- Sweeping never loses, doubles or changes a grain, and never changes how many grains a place has.
 - Every grain is in exactly one picture: a stop's, or the travelers'.
-- All the pictures together hold exactly the grains that were laid, each with its first color and home.
-- When they're laid together, just those with 100 grains or more get a turn, in order. There's always a turn, and the last leaves no grain out.
-- With the sliders left alone, every turn adds at least 100 grains to the stack.
-- Sweeping never changes how many grains a place has.
+- All the pictures together hold exactly the grains that were laid, each with its first color and home. Its home is where it was laid.
 - Every grain starts at the Pouring Steps, never moves upstream, and is at rest after 60 years. One that has settled below the steps stays there.
-- No grain moves more than a fiftieth of the way between two stops in a week, and a traveler is always past the steps and short of its own stop.
+- No grain moves more than a fiftieth of the way between two stops in a week. A traveler is always past the steps, and short of the stop where it will settle.
 - In heavier rain, a grain ends up at least as far downstream, and reaches the sea no later.
-- The stops fill in the order of the pour, and each ends up with at least 750 grains.
+- Sand that's poured later ends up at least as far downstream, and each stop ends up with at least 750 grains.
+
+Laying the pictures together:
+
+- A picture gets a turn if it has 100 grains or more, and only then. The turns come in order.
+- There's always a turn, and the last leaves no grain out.
+- Every turn adds at least 100 grains to the stack, as long as the years and the rain stay as they are. While Play runs, a turn can add none, and the stack can shrink.
+
+The captions. To judge a picture, the circle is cut into 36 patches. A *gap* is a point of the circle with no grain within a fifth of the radius.
+
 - A caption never says that a place has no sand when it has some.
-- A picture is never called whole if it has a gap: a point of the circle with no grain within a fifth of the radius. Nor is it if one of the circle's 36 patches has no grains.
-- A stop is never called a wedge or ribbons if it ends up with no gap, and with a fifth of an even share in every patch.
-- Once a stop is called a wedge, ribbons or whole, it's called the same in every later week. When all its sand is there, it's never too soon to say.
-- From any grain in a picture, one of the arrows leads closer to any other, so they can reach them all.
-- A group never leaves out a grain for one that was laid further off, or as near but lower, or as near and as high but further right.
-- A group has its followed grain, and its ten numbers add up to its size. Both rest on no two grains having the same home, which is only tested.
-- A place's part of a group is just the members that are in its picture.
-- A group's story counts the stops that have members after 60 years. It picks one that has as many as any, the furthest upstream of those, and knows whether that's a tie.
+- A stop is never called whole while its picture has a gap or an empty patch.
+- A stop is called a wedge or ribbons only if it ends up with a gap, or with a patch that has under a fifth of an even share.
+- Once a stop is called a wedge, ribbons or whole, that stands in every later week. Another sweep or rain can change it.
+- Once all of a stop's sand has arrived, its caption never says "it's too soon to say".
 
-**Where the proofs stop.** They're about the values that the rules work out. They don't cover passing the sliders, keys and chosen size to the rules, turning a distance into a point on the map, the timing of the turns, the wording of a heading, a caption or a story, or anything that's drawn. Nor do they say that the brushes mix the sand, that the patches are equal and compact, or what tells a wedge from ribbons. All of that is only tested.
+Following grains. The first three rest on no two grains having the same home, which is only tested.
 
-**Only tested,** for every such sweep in every strength of rain:
+- The arrow keys can reach every grain in a picture.
+- A group is the followed grain and those laid nearest to it. Of two equally near, the higher comes first, and then the one further left.
+- A group's numbers at the nine stops and among the travelers add up to its size.
+- The members that are counted at a place are just those in its picture.
+- A group's story counts the stops that have members after 60 years. It picks the one with the most, or in a tie the furthest upstream, and knows whether it's a tie.
+
+**Where the proofs stop.** They cover what the rules work out, and not how the page uses it. These are only tested:
+
+- Passing the sliders, the keys and the chosen size to the rules, and the unswept board for a story's comparison.
+- Everything that's drawn, including where a traveler is on the map.
+- The timing of the turns, and the wording of headings, captions and stories.
+- That the brushes mix the sand, that the patches are equal and compact, and what tells a wedge from ribbons.
+
+**Only tested,** for every sweep of the length named, in every strength of rain:
 
 - After a brief sweep (up to 8 minutes), the footbridge has only a torn wedge, in every week once there's enough sand to tell.
 - After a patient one (45 minutes or more), every stop ends up with grains from all over the circle, and in no week is it called a wedge or ribbons. One below the steps is called whole by the time that it has 750 grains.
