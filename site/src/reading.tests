@@ -1,5 +1,5 @@
 // Helpers that work the page, and read its drawings back.
-import test_tabs { BrowserTab, css, open_tab }
+import test_tabs { BrowserTab, css, open_blank_tab, open_tab }
 import ./geometry { Point }
 import ./pattern { Color }
 
@@ -83,6 +83,17 @@ pub fn tallies(tab: BrowserTab) -> List<Int> {
 
 pub fn roundel(tab: BrowserTab, title: Str) -> List<Dot> {
   drawn(tab, "button[aria-label='{title}']")
+}
+
+// A touch screen gets larger words and buttons, so it lays the same window out differently.
+pub type Pointer = finger | mouse
+
+pub fn open_with(pointer: Pointer, width: Int, height: Int) -> BrowserTab {
+  tab = open_blank_tab()
+  if pointer == :finger { tab.add_touch_screen() }
+  tab.resize(width, height)
+  tab.visit("/")
+  tab
 }
 
 pub fn slide_to_year(tab: BrowserTab, year: Int) { tab.type("Years", "{year * 52}") }
