@@ -1,6 +1,6 @@
 import test_tabs { BrowserTab, css, open_tab, wait }
 import ./geometry { Point }
-import ./reading { counts, handful, open_following, slide_to_year, tallies }
+import ./reading { counts, handful, open_following, slide_to_year, tallies, windows }
 
 with test_tabs
 
@@ -24,13 +24,6 @@ test "on a phone, tabbing to the sea brings it out from behind the sliders" {
   expect tab.is_focused("Sea")
   expect not tab.bounding_box("Sea").overlaps(tab.bounding_box(css("[aria-label=Sliders]")))
 }
-
-// Phones both ways up, tablets and desktops, and short windows on each side of the layout's breaks.
-const windows: List<(Int, Int)> = [
-  (320, 640), (390, 800), (568, 320), (667, 375), (844, 390), (932, 430),
-  (800, 1000), (1000, 700), (1380, 860), (2560, 1300),
-  (320, 300), (768, 300), (769, 300), (960, 300), (961, 300), (1380, 360),
-]
 
 test "in any window, the page fits and a touched stop's picture is clear of the sliders" {
   set_time_limit(300s)

@@ -1,11 +1,12 @@
 // A change of words or numbers moves no drawing or button up or down.
-import test_tabs { BoundingBox, BrowserTab, css }
+import test_tabs { BoundingBox, BrowserTab, css, wait }
 import ./geometry { Point }
-import ./reading { Pointer, open_with, pinch, ring, steer_to }
+import ./reading { Pointer, handful, open_with, pinch, ring, slide_to_year, steer_to, windows }
 
 with test_tabs
 
 const jade_grain = Point { x: 339, y: -678 }
+const middle_grain = Point { x: 6, y: -3 }
 
 fn scroll_down(tab: BrowserTab, pixels: F64) {
   tab.scroll_by(css("[aria-label=Sliders]"), 0.0, pixels)
@@ -68,5 +69,91 @@ test "nothing moves when a pinch's story loses a sentence, or gets it back" {
     tab.type("Sweeping", "{minutes}")
     expect tab.has_text(css(".story"), "Unswept") == (minutes > 0)
     expect_to_stay_put(tab, before)
+  }
+}
+
+// In each window, how far down the page everything is, and where the page ends. If none of that
+// changes, there's no reason to slide, however far it's scrolled.
+fn layouts(tab: BrowserTab) -> List<List<F64>> {
+  windows.map(((width, height)) => {
+    tab.resize(width, height)
+    boxes = tab.bounding_boxes(css("main, #map, #picture, button"))
+
+    // The last is Play, which is fixed to the window.
+    (on_page, play) = (boxes[..boxes.size - 1], boxes[boxes.size - 1..])
+    edges(on_page).map(edge => edge - boxes[0].y) + edges(play)
+  })
+}
+
+fn expect_the_same_layouts(tab: BrowserTab, before: [List<F64>]) {
+  after = layouts(tab)
+  var shifted = List<(Int, Int)>()
+  for at, window in windows {
+    if furthest_move(before[at], after[at]) > 2.0 { shifted.push(window) }
+  }
+
+  expect shifted == []
+}
+
+// No slider changes the words round a full stack.
+fn open_full_stack(pointer: Pointer) -> BrowserTab {
+  tab = open_with(pointer, 1280, 800)
+  tab.click("Lay all pictures together")
+  wait(5s)
+  tab
+}
+
+test "in any window, no grain's story moves anything, and nor does letting it go" {
+  set_time_limit(300s)
+  tab = open_full_stack(each(Pointer.all))
+  before = layouts(tab)
+  steer_to(tab, middle_grain)
+  for (year, words) in [(0, "is waiting"), (40, "has left"), (60, "there it stays")] {
+    slide_to_year(tab, year)
+    expect tab.has_text(css(".story"), words)
+    expect_the_same_layouts(tab, before)
+  }
+
+  tab.click(handful)
+  tab.click("Let it go")
+  expect_the_same_layouts(tab, before)
+}
+
+test "in any window, no group's story moves anything, from the shortest to the longest" {
+  set_time_limit(300s)
+  tab = open_full_stack(each(Pointer.all))
+  steer_to(tab, Point { x: 727, y: -311 })
+  tab.click(pinch)
+  before = layouts(tab)
+  tab.type("Sweeping", "0")
+  expect tab.texts(css(".story p")) == ["All 100 grains of this pinch end up at the Footbridge."]
+  expect_the_same_layouts(tab, before)
+
+  steer_to(tab, middle_grain)
+  tab.click(handful)
+  before_sweeping = layouts(tab)
+  tab.type("Sweeping", "55")
+  expect tab.has_text(css(".story"), "This handful of 400 ends up at all nine stops.")
+  expect tab.has_text(css(".story"), "Unswept, it would have ended up at all nine stops.")
+  expect_the_same_layouts(tab, before_sweeping)
+}
+
+// A browser scrolls by itself to keep up with words that move at the top of the window.
+test "however far a page is scrolled, a change of story leaves it there" {
+  set_time_limit(300s)
+  (width, height) = each((390, 800), (844, 390), (1380, 360))
+  tab = open_full_stack(:finger)
+  steer_to(tab, middle_grain)
+  tab.click(handful)
+  tab.resize(width, height)
+  scroll_to_foot(tab)
+  for _ in 0..8 {
+    before = levels(tab)
+    for minutes in [0, 3] {
+      tab.type("Sweeping", "{minutes}")
+      expect_to_stay_put(tab, before)
+    }
+
+    scroll_down(tab, -20.0)
   }
 }

@@ -85,6 +85,13 @@ pub fn roundel(tab: BrowserTab, title: Str) -> List<Dot> {
   drawn(tab, "button[aria-label='{title}']")
 }
 
+// Phones both ways up, tablets and desktops, and short windows on each side of the layout's breaks.
+pub const windows: List<(Int, Int)> = [
+  (320, 640), (360, 740), (375, 667), (390, 800), (568, 320), (667, 375), (844, 390), (932, 430),
+  (800, 1000), (1000, 700), (1280, 620), (1380, 860), (2560, 1300),
+  (320, 300), (768, 300), (769, 300), (960, 300), (961, 300), (1380, 360),
+]
+
 // A touch screen gets larger words and buttons, so it lays the same window out differently.
 pub type Pointer = finger | mouse
 
