@@ -22,9 +22,6 @@ circle { fill: none; vector-effect: non-scaling-stroke }
 }
 
 .story { display: flex; flex-wrap: wrap; gap: 0.4rem 1rem; align-items: center; color: var(--mist) }
-.story p { flex: 1 1 17rem; min-height: 2lh; align-content: center }
+.story p { flex: 1 1 17rem; align-items: center }
 
 .controls { display: flex; flex-wrap: wrap; gap: 0.4rem; align-items: center }
-
-/* There's room for the longest label, so that the story stays where it is. */
-.follow { min-width: 7.25rem }

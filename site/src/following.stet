@@ -6,6 +6,7 @@ import ./looking
 import ./mandala { Grain, Spot }
 import ./pictures
 import ./river { Place }
+import ./room { Steady }
 import ./sand { BrightSand, disc_radius }
 import ./scene
 import ./steering { Arrow }
@@ -108,9 +109,18 @@ pub view Tally(count: Int, is_short: Bool = false, ...span) {
   </span>
 }
 
+fn offer(size: Amount) -> Text { "Follow a {size.name}" }
+
 pub view Story() {
   live ending = group.ending(@member_spots, scene.journeys)
   live unswept = group.ending(group.spots_on(scene.original, @members), scene.journeys)
+  live told: Text = if @has_group {
+    story.tell_ending(@amount, @ending, if scene.minutes > 0 { some(@unswept) } else { none })
+  } else if (@grain, @spot) is (some(followed), some(start)) {
+    story.tell(followed.color, scene.journeys[start], scene.week)
+  } else {
+    "Each grain has a journey of its own. Touch one in the large picture to follow it, or tab there and use the arrow keys."
+  }
 
   <div class="story">
     <div class="controls">
@@ -122,20 +132,15 @@ pub view Story() {
         }
       </div>
       <button
-        class="small follow"
+        class="small"
         on.click={if @grain is none { follow_any() } else { @grain = none }}
       >
-        if @grain is none { "Follow a {@amount.name}" } else { "Let it go" }
+        <Steady
+          text={if @grain is none { offer(@amount) } else { "Let it go" }}
+          others={Amount.all.map(offer)}
+        />
       </button>
     </div>
-    <p role="status">
-      if @has_group {
-        {story.tell_ending(@amount, @ending, if scene.minutes > 0 { some(@unswept) } else { none })}
-      } else if (@grain, @spot) is (some(followed), some(start)) {
-        {story.tell(followed.color, scene.journeys[start], scene.week)}
-      } else {
-        "Each grain has a journey of its own. Touch one in the large picture to follow it, or tab there and use the arrow keys."
-      }
-    </p>
+    <p role="status"><Steady text={@told} others={story.longest}/></p>
   </div>
 }

@@ -108,7 +108,7 @@ test "in any window, no grain's story moves anything, and nor does letting it go
   tab = open_full_stack(each(Pointer.all))
   before = layouts(tab)
   steer_to(tab, middle_grain)
-  for (year, words) in [(0, "is waiting"), (40, "has left"), (60, "there it stays")] {
+  for (year, words) in [(0, "is waiting"), (15, "has left"), (60, "there it stays")] {
     slide_to_year(tab, year)
     expect tab.has_text(css(".story"), words)
     expect_the_same_layouts(tab, before)

@@ -33,6 +33,12 @@ pub fn tell_ending(amount: Amount, ending: Ending, unswept: Ending?) -> Text {
   "{told} Unswept, it would have ended up at {words.stops(other.stops)}."
 }
 
+// The stories that take the most room. One grain's is always shorter.
+pub const longest: List<Text> = Stop.all.flat_map(fullest => [false, true].map(is_tie => {
+  ending = Ending { stops: Stop.all.size, fullest, most: Amount.handful.size, is_tie }
+  tell_ending(:handful, ending, ending)
+}))
+
 test "the story keeps up with the journey" {
   journey = Journey { leaves: 100, arrives: 400, stop: :terrace }
   ahead = "It will reach the Rice Terrace 7 years after the pouring."
