@@ -1,4 +1,4 @@
-// A change of words or numbers moves no drawing or button up or down.
+// A change of words or numbers moves no drawing or button up or down, and the page still fits.
 import test_tabs { BoundingBox, BrowserTab, css, wait }
 import ./geometry { Point }
 import ./reading { Pointer, handful, open_with, pinch, ring, slide_to_year, steer_to, windows }
@@ -156,4 +156,24 @@ test "however far a page is scrolled, a change of story leaves it there" {
 
     scroll_down(tab, -20.0)
   }
+}
+
+fn expect_whole_on_screen(tab: BrowserTab, selector: Str, width: Int, height: Int) {
+  box = tab.bounding_box(css(selector))
+  expect 0.0 <= box.x and box.x + box.width <= F64(width)
+  expect 0.0 <= box.y and box.y + box.height <= F64(height)
+}
+
+test "on the narrowest phone, a handful's badge fits at every turn" {
+  set_time_limit(120s)
+  tab = open_with(each(Pointer.all), 320, 640)
+  tab.click(handful)
+  tab.click("Lay all pictures together")
+  for _ in 0..10 {
+    expect not tab.overflows_horizontally(css("html"))
+    wait(450ms)
+  }
+
+  expect tab.texts(css("#viewer :is(h2, .tally)")) == ["All Together", "400 of the handful"]
+  for selector in ["#viewer .tally", ".play"] { expect_whole_on_screen(tab, selector, 320, 640) }
 }
