@@ -73,10 +73,14 @@ test "nothing moves when a pinch's story loses a sentence, or gets it back" {
 }
 
 // In each window, how far down the page everything is, and where the page ends. If none of that
-// changes, there's no reason to slide, however far it's scrolled.
+// changes, there's no reason to slide, however far it's scrolled. Nothing may spill out sideways,
+// from the page or from any part of it that has words.
 fn layouts(tab: BrowserTab) -> List<List<F64>> {
   windows.map(((width, height)) => {
     tab.resize(width, height)
+    expect not tab.overflows_horizontally(
+      css("html, #viewer, hgroup, .story, [aria-label=Sliders]")
+    )
     boxes = tab.bounding_boxes(css("main, #map, #picture, button"))
 
     // The last is Play, which is fixed to the window.
