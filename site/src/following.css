@@ -18,7 +18,7 @@ circle { fill: none; vector-effect: non-scaling-stroke }
   color: var(--slate);
   font-weight: 600;
   font-variant-numeric: tabular-nums;
-  white-space: nowrap;
+  box-decoration-break: clone;
 }
 
 .story { display: flex; flex-wrap: wrap; gap: 0.4rem 1rem; align-items: center; color: var(--mist) }

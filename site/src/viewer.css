@@ -25,6 +25,7 @@ h2 { width: 100%; font-size: 1.7rem }
   /* There's room for a group's number, so that the buttons stay put when it comes and goes. */
   hgroup { min-height: 4.25rem; align-self: end; place-content: end start }
   h2 { font-size: clamp(1.2rem, 4vw, 1.7rem) }
+  hgroup p { font-size: clamp(0.78rem, 3.6vw, 1em) }
   .plate { grid-area: 1 / 1 / 3; justify-self: center; width: 100% }
   .caption { min-height: 7lh; font-size: clamp(0.9rem, 2.6vw, 1.08rem); line-height: 1.3 }
   .row { grid-column: 1 / -1; justify-self: center }
