@@ -181,3 +181,39 @@ test "on the narrowest phone, a handful's badge fits at every turn" {
   expect tab.texts(css("#viewer :is(h2, .tally)")) == ["All Together", "400 of the handful"]
   for selector in ["#viewer .tally", ".play"] { expect_whole_on_screen(tab, selector, 320, 640) }
 }
+
+// Lays the pictures together and takes them apart. `check` runs at each turn, and at the end.
+fn through_a_stack(tab: BrowserTab, turns: Int, check: fn()) {
+  tab.click("Lay all pictures together")
+  for turn in 1..=turns {
+    expect tab.is_visible("All Together") == (turn == turns)
+    check()
+    wait(450ms)
+  }
+
+  tab.click("Take the pictures apart")
+  check()
+}
+
+test "on a phone, a group's stack moves no button, and they're clear of the sliders" {
+  set_time_limit(300s)
+  (width, height) = each((390, 800), (375, 667), (360, 740))
+  tab = open_with(:finger, width, height)
+  slide_to_year(tab, 60)
+  tab.click(each(pinch, handful))
+  tab.tap("Sea")
+  before = levels(tab)
+  through_a_stack(tab, 9, () => expect_to_stay_put(tab, before))
+
+  sliders = tab.bounding_box(css("[aria-label=Sliders]"))
+  shown = edges(tab.bounding_boxes(css("#picture, #viewer button")))
+  expect shown.size == 6 and shown.all(edge => 0.0 <= edge <= sliders.y)
+}
+
+test "on the narrowest phone, a stack moves neither button to another row" {
+  set_time_limit(120s)
+  tab = open_with(each(Pointer.all), 320, 640)
+  tab.click("Footbridge")
+  before = levels(tab)
+  through_a_stack(tab, 10, () => expect_to_stay_put(tab, before))
+}
