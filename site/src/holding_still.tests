@@ -142,26 +142,6 @@ test "in any window, no group's story moves anything, from the shortest to the l
   expect_the_same_layouts(tab, before_sweeping)
 }
 
-// A browser scrolls by itself to keep up with words that move at the top of the window.
-test "however far a page is scrolled, a change of story leaves it there" {
-  set_time_limit(300s)
-  (width, height) = each((390, 800), (844, 390), (1380, 360))
-  tab = open_full_stack(:finger)
-  steer_to(tab, middle_grain)
-  tab.click(handful)
-  tab.resize(width, height)
-  scroll_to_foot(tab)
-  for _ in 0..8 {
-    before = levels(tab)
-    for minutes in [0, 3] {
-      tab.type("Sweeping", "{minutes}")
-      expect_to_stay_put(tab, before)
-    }
-
-    scroll_down(tab, -20.0)
-  }
-}
-
 fn expect_whole_on_screen(tab: BrowserTab, selector: Str, width: Int, height: Int) {
   box = tab.bounding_box(css(selector))
   expect 0.0 <= box.x and box.x + box.width <= F64(width)
@@ -216,4 +196,62 @@ test "on the narrowest phone, a stack moves neither button to another row" {
   tab.click("Footbridge")
   before = levels(tab)
   through_a_stack(tab, 10, () => expect_to_stay_put(tab, before))
+}
+
+// Between them, these places, sweeps and years have each caption that the page doesn't open with,
+// each suggestion, the longest names and the longest settings of the sliders.
+const sights: List<(Text, Int, Int, Text)> = [
+  ("Pouring Steps", 0, 0, "The sand lies where"),
+  ("Travelers", 0, 0, "Nothing is afloat"),
+  ("Sea", 0, 0, "No sand has settled"),
+  ("Travelers", 0, 9, "between stops"),
+  ("Footbridge", 22, 3, "too soon to say"),
+  ("Ferry Landing", 22, 60, "still gaps"),
+  ("Ferry Landing", 44, 60, "so finely"),
+  ("Little Sandbar", 55, 60, "from their neighbors"),
+]
+
+test "in any window, no group, caption, suggestion or setting moves anything" {
+  set_time_limit(600s)
+  tab = open_with(each(Pointer.all), 1280, 800)
+  before = layouts(tab)
+  tab.click(handful)
+  tab.type("Rains", "7")
+  for (place, minutes, year, caption) in sights {
+    tab.type("Sweeping", "{minutes}")
+    slide_to_year(tab, year)
+    tab.click(place)
+    expect tab.has_text(css(".caption"), caption)
+    expect_the_same_layouts(tab, before)
+  }
+}
+
+test "in any window, no turn of a stack moves anything" {
+  set_time_limit(600s)
+  tab = open_with(each(Pointer.all), 1280, 800)
+  before = layouts(tab)
+  tab.click(handful)
+  slide_to_year(tab, 60)
+  through_a_stack(tab, 9, () => expect_the_same_layouts(tab, before))
+}
+
+// A browser scrolls by itself to keep up with words that move at the top of the window.
+test "however far a page is scrolled, a change of words leaves it there" {
+  set_time_limit(300s)
+  (width, height) = each((390, 800), (320, 300), (844, 390), (1380, 360))
+  tab = open_with(:finger, width, height)
+  tab.click(handful)
+  scroll_to_foot(tab)
+  for _ in 0..12 {
+    before = levels(tab)
+    for (minutes, year) in [(0, 0), (3, 24)] {
+      tab.type("Sweeping", "{minutes}")
+      slide_to_year(tab, year)
+      expect_to_stay_put(tab, before)
+      tab.fire_event(css(".controls > button"), "click")
+      expect_to_stay_put(tab, before)
+    }
+
+    scroll_down(tab, -25.0)
+  }
 }
