@@ -1,6 +1,8 @@
 import test_tabs { BrowserTab, css, open_tab, wait }
 import ./geometry { Point }
-import ./reading { counts, handful, open_following, slide_to_year, tallies, windows }
+import ./reading {
+  Pointer, counts, handful, open_following, open_with, slide_to_year, tallies, windows,
+}
 
 with test_tabs
 
@@ -94,8 +96,8 @@ const wordy_scenes: List<(Int, Int, Text)> = [
 test "on a laptop, every button and the story are whole above the sliders, with no scrolling" {
   set_time_limit(300s)
   (width, height) = each((1380, 860), (1280, 620))
-  tab = open_tab("/")
-  tab.resize(width, height)
+  pointer = each(Pointer.all)
+  tab = open_with(pointer, width, height)
   everything = "h1, .stage button, .story p, figcaption"
   expect_in_view(tab, everything, 20)
   for choice in ["Follow a grain", handful, "Let it go"] {
@@ -105,7 +107,9 @@ test "on a laptop, every button and the story are whole above the sliders, with 
       slide_to_year(tab, year)
       tab.click(place)
       expect_in_view(tab, everything, 20)
-      expect tab.bounding_box(css("main")).height == F64(height)
+
+      // A touch screen's taller buttons can leave a few pixels of margin to scroll.
+      if pointer == :mouse { expect tab.bounding_box(css("main")).height == F64(height) }
     }
   }
 }
@@ -113,8 +117,7 @@ test "on a laptop, every button and the story are whole above the sliders, with 
 test "on a phone, a touched stop's picture and both buttons stay in view while a stack is laid" {
   set_time_limit(300s)
   (width, height) = each((844, 390), (390, 800))
-  tab = open_tab("/")
-  tab.resize(width, height)
+  tab = open_with(each(Pointer.all), width, height)
   tab.click(each("One grain", handful))
   for (minutes, year, place) in wordy_scenes {
     tab.type("Sweeping", "{minutes}")

@@ -58,6 +58,12 @@ pub table caption(seen: Sight, is_patient: Bool) -> Str {
   :full_stack        | _     => "Every grain is somewhere. With the travelers, the pictures make the original exactly. Move any slider, and this one won't change."
 }
 
+const sights: List<Sight> = Likeness.all.map(likeness => Sight.settled(likeness))
+  + [Sight.poured_heap, :travelers, :still_water, :growing_stack, :full_stack]
+
+pub const every_caption: List<Text> =
+  sights.map(seen => caption(seen, false)) + [caption(:settled(:whole), true)]
+
 pub table Suggestion | label: Str {
   wait               | "Let the years pass"
   sweep_on           | "Keep sweeping"
@@ -80,6 +86,10 @@ pub fn heading(shown: [Place]) -> Text {
   top = shown.last() else panic("a picture is always shown")
   if shown.size == 1 { words.title(top) } else { "+ {words.title(top)}" }
 }
+
+// A place's own heading is shorter than the one for its turn.
+pub const longest_headings: List<Text> =
+  List.filled_by(pictures.places.size, top => heading(pictures.places[..top + 1]))
 
 pub fn share(count: Int) -> Text {
   if count == grain_count { return "All {words.grains(count)}" }

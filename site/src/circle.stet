@@ -1,18 +1,26 @@
 // The mandala before and after the brushes.
 import ./dots
 import ./following { GrainPicker, Ring, RingAmong, Spotlight }
+import ./group { Amount }
 import ./looking
 import ./mandala { Spot, grain_count }
+import ./room { Steady }
 import ./sand { BrightSand, Disc, Overlay, Sand }
 import ./scene
 
+fn note(followed: Amount) -> Text {
+  bright = if followed == :grain {
+    "those in the large picture"
+  } else {
+    "the {followed.name} that you follow"
+  }
+
+  "It's scooped up clockwise. The bright grains are {bright}."
+}
+
 pub view Circle() {
   live every_spot = List.filled_by(grain_count, spot => Spot(spot))
-  live bright = if following.has_group {
-    "the {following.amount.name} that you follow"
-  } else {
-    "those in the large picture"
-  }
+  live told = note(if following.has_group { following.amount } else { :grain })
 
   <section aria-label="The circle">
     <figure>
@@ -45,7 +53,7 @@ pub view Circle() {
       </Overlay>
       <figcaption>
         <h2>"As it was swept"</h2>
-        <p>"It's scooped up clockwise. The bright grains are {@bright}."</p>
+        <p><Steady text={@told} others={Amount.all.map(note)}/></p>
       </figcaption>
     </figure>
   </section>

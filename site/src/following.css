@@ -10,7 +10,7 @@ circle { fill: none; vector-effect: non-scaling-stroke }
 
 .picker { cursor: crosshair }
 
-.tally {
+.tally, .blank-tally {
   min-width: 1.5em;
   padding: 0.1em 0.45em;
   border-radius: 1em;

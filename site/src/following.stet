@@ -6,7 +6,7 @@ import ./looking
 import ./mandala { Grain, Spot }
 import ./pictures
 import ./river { Place }
-import ./room { Steady }
+import ./room { Blank, Steady }
 import ./sand { BrightSand, disc_radius }
 import ./scene
 import ./steering { Arrow }
@@ -109,6 +109,11 @@ pub view Tally(count: Int, is_short: Bool = false, ...span) {
   </span>
 }
 
+// This takes up as much room as the widest Tally.
+pub view BlankTally() {
+  <Blank class="blank-tally" text="{Amount.handful.size} of the {Amount.handful.name}"/>
+}
+
 fn offer(size: Amount) -> Text { "Follow a {size.name}" }
 
 pub view Story() {
@@ -131,10 +136,7 @@ pub view Story() {
           </button>
         }
       </div>
-      <button
-        class="small"
-        on.click={if @grain is none { follow_any() } else { @grain = none }}
-      >
+      <button class="small" on.click={if @grain is none { follow_any() } else { @grain = none }}>
         <Steady
           text={if @grain is none { offer(@amount) } else { "Let it go" }}
           others={Amount.all.map(offer)}

@@ -180,7 +180,7 @@ test "a pinch that's touched at a stop comes from the whole mandala, and a stack
   expect tallies(tab) == [8, 9, 10, 10, 5, 3, 2, 4, 2, 47] and counts(tab) == totals
 
   tab.click("Little Sandbar")
-  expect tab.texts(css("hgroup p")) == ["605 of 12,800 grains", "3 of the pinch"]
+  expect tab.texts(css("hgroup :is(.share, .tally)")) == ["605 of 12,800 grains", "3 of the pinch"]
   expect tab.has_text(css(".caption"), "The whole mandala, faintly.")
 
   tab.click("Lay all pictures together")

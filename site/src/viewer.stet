@@ -2,11 +2,16 @@
 import icons { Icon }
 import ./captions
 import ./dots
-import ./following { GrainPicker, RingAmong, Spotlight, Tally }
+import ./following { BlankTally, GrainPicker, RingAmong, Spotlight, Tally }
 import ./looking
+import ./mandala { grain_count }
+import ./room { Blank, Room, Steady }
 import ./sand { Disc, Glow, Sand }
 import ./scene
 import ./sweep
+
+const lay_label = "Lay all pictures together"
+const take_label = "Take the pictures apart"
 
 pub view Viewer() {
   live title = captions.heading(looking.shown_places)
@@ -17,9 +22,19 @@ pub view Viewer() {
 
   <section id="viewer" aria-label="The picture">
     <hgroup>
-      <h2>{@title}</h2>
-      <p class="share">{captions.share(looking.grains.size)}</p>
-      if following.has_group { <p><Tally count={@members.size}/></p> }
+      <h2><Steady text={@title} others={captions.longest_headings}/></h2>
+      <p>
+        <Room>
+          <span class="numbers">
+            <span class="share">{captions.share(looking.grains.size)}</span>
+            if following.has_group { <span><Tally count={@members.size}/></span> }
+          </span>
+          <span class="numbers">
+            <Blank text={captions.share(grain_count - 1)}/>
+            <span><BlankTally/></span>
+          </span>
+        </Room>
+      </p>
     </hgroup>
     <div class="plate">
       <GrainPicker id="picture" label="The large picture" grains={looking.grains}>
@@ -34,15 +49,23 @@ pub view Viewer() {
       <Glow dots={@at_home} width={@filling}/>
     </div>
     <p class="caption" role="status">
-      {captions.caption(looking.sight, sweep.is_patient(scene.minutes))}
+      <Steady
+        text={captions.caption(looking.sight, sweep.is_patient(scene.minutes))}
+        others={captions.every_caption}
+      />
     </p>
     <div class="row">
-      <button class="primary" on.click={take_up(@next)}>{@next.label}</button>
+      <button class="primary" on.click={take_up(@next)}>
+        <Steady text={@next.label} others={captions.Suggestion.all.map(one => one.label)}/>
+      </button>
       <button
         on.click={if looking.is_stacking { looking.take_apart() } else { looking.lay_together() }}
       >
         <Icon name={icons.layers}/>
-        if looking.is_stacking { "Take the pictures apart" } else { "Lay all pictures together" }
+        <Steady
+          text={if looking.is_stacking { take_label } else { lay_label }}
+          others={[lay_label, take_label]}
+        />
       </button>
     </div>
   </section>
