@@ -199,3 +199,49 @@ test "while the years pass, the turns go by the totals at the press" {
   wait(450ms)
   expect heading(tab) == "All Together" and drawn(tab, "#picture") == drawn(tab, "#laid")
 }
+
+// Presses Play at a notch of Years, and lets it run.
+fn play_from(tab: BrowserTab, week: Int, time: Duration) {
+  tab.type("Years", "{week}")
+  tab.click("Play")
+  wait(time)
+}
+
+test "laying the pictures together pauses the years at the next notch, until Play is pressed" {
+  set_time_limit(120s)
+  tab = open_tab("/")
+  play_from(tab, 5 * 52, 100ms)
+  expect tab.is_visible("Pause")
+  expect watch_turns(tab)
+    == [("Pouring Steps", 9272), ("+ Footbridge", 9554), ("All Together", 12_800)]
+  wait(1s)
+  expect tab.is_visible("Play") and tab.value("Years") == "273"
+
+  tab.set_frame_rate(4)
+  tab.click("Play")
+  wait(1s)
+  expect tab.is_visible("Pause") and tab.is_visible("6 years")
+  expect heading(tab) == "All Together" and drawn(tab, "#picture") == drawn(tab, "#laid")
+}
+
+test "a stop that reaches 100 grains only at that notch gets its turn" {
+  set_time_limit(120s)
+  tab = open_tab("/")
+  play_from(tab, 195, 50ms)
+  expect counts(tab)[1] < 100
+  expect watch_turns(tab)
+    == [("Pouring Steps", 10_952), ("+ Footbridge", 11_057), ("All Together", 12_800)]
+  expect counts(tab)[1] == 105 and tab.value("Years") == "208"
+}
+
+test "the last travelers don't land before their turn, or when the pictures are taken apart" {
+  set_time_limit(120s)
+  tab = open_tab("/")
+  tab.type("Rains", "0")
+  play_from(tab, 56 * 52, 100ms)
+  seen = watch_turns(tab)
+  expect seen.size == 10 and seen[8..] == [("+ Sea", 12_470), ("All Together", 12_800)]
+  tab.click("Take the pictures apart")
+  wait(1s)
+  expect tab.is_visible("Play") and tab.value("Years") == "2925"
+}
