@@ -1,5 +1,7 @@
 import test_tabs { BrowserTab, css, open_tab, wait }
-import ./reading { counts, drawn, in_order, open_following, petal, pinch, roundel, slide_to_year }
+import ./reading {
+  counts, drawn, in_order, number, open_following, petal, pinch, roundel, slide_to_year,
+}
 
 with test_tabs
 
@@ -244,4 +246,39 @@ test "the last travelers don't land before their turn, or when the pictures are 
   tab.click("Take the pictures apart")
   wait(1s)
   expect tab.is_visible("Play") and tab.value("Years") == "2925"
+}
+
+type Notch = Int where 0 <= it <= 240
+type Tenths = Int where 0 <= it <= 8
+type Running = nothing | years | brushes | both
+
+test "whatever was running before the press, each turn adds 100 grains or more" (
+  rain: river.Rain,
+  notch: Notch,
+  running: Running,
+  delay: Tenths,
+) {
+  set_time_limit(300s)
+  tab = open_tab("/")
+  tab.set_frame_rate(10)
+  if running is :brushes | :both { tab.click("Keep sweeping") }
+  tab.type("Rains", "{rain}")
+  tab.type("Years", "{notch * 13}")
+  if running is :years | :both { tab.click(css(".play")) }
+  wait(100ms * delay)
+
+  tab.click("Lay all pictures together")
+  (totals, week) = (counts(tab), number(tab.value("Years")))
+  expect week % 13 == 0
+  if running is :nothing | :brushes { expect week == notch * 13 }
+
+  var laid = 0
+  for _ in 0..totals.count(total => total >= 100) {
+    size = number(tab.texts(css(".share"))[0].replace("All ", "").cut(' ').0)
+    expect size >= laid + 100 and counts(tab) == totals
+    laid = size
+    wait(450ms)
+  }
+
+  expect laid == 12_800
 }
