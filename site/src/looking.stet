@@ -40,6 +40,9 @@ pub fn visit(chosen: Place) {
 pub action lay_together() {
   skip if running
 
+  // Passing years would carry grains off the stack as fast as it's laid.
+  if scene.play.running { scene.pause() }
+
   // The turns are settled now, whatever the sliders do while they're taken.
   heights = turns.heights(scene.gallery)
   for height in heights {

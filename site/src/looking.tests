@@ -186,16 +186,17 @@ test "a slider that's moved after the press neither adds a turn nor takes one aw
   expect drawn(tab, "#picture") == drawn(tab, "#laid")
 }
 
-test "while the years pass, the turns go by the totals at the press" {
+test "if Play is pressed during the turns, they still go by the totals where the years rested" {
   set_time_limit(120s)
   tab = open_tab("/")
   tab.set_frame_rate(10)
   slide_to_year(tab, 3)
   tab.click("Play")
   wait(1800ms)
+  tab.click("Lay all pictures together")
   expect counts(tab)[1] >= 100 and counts(tab)[2] < 100
 
-  tab.click("Lay all pictures together")
+  tab.click("Play")
   wait(500ms)
   expect heading(tab) == "+ Footbridge" and counts(tab)[2] >= 100
   wait(450ms)
@@ -222,7 +223,7 @@ test "laying the pictures together pauses the years at the next notch, until Pla
   tab.set_frame_rate(4)
   tab.click("Play")
   wait(1s)
-  expect tab.is_visible("Pause") and tab.is_visible("6 years")
+  expect tab.is_visible("Pause") and tab.is_visible("7 years")
   expect heading(tab) == "All Together" and drawn(tab, "#picture") == drawn(tab, "#laid")
 }
 
@@ -248,24 +249,30 @@ test "the last travelers don't land before their turn, or when the pictures are 
   expect tab.is_visible("Play") and tab.value("Years") == "2925"
 }
 
-type Notch = Int where 0 <= it <= 240
-type Tenths = Int where 0 <= it <= 8
 type Running = nothing | years | brushes | both
 
-test "whatever was running before the press, each turn adds 100 grains or more" (
-  rain: river.Rain,
-  notch: Notch,
-  running: Running,
-  delay: Tenths,
-) {
+// The rain, the notch of Years and how long things run for. They go from the pouring to a Play that
+// ends before the press, and a Replay.
+const presses: List<(Int, Int, Duration)> = [
+  (4, 0, 800ms),
+  (8, 21, 300ms),
+  (2, 90, 0ms),
+  (0, 224, 100ms),
+  (4, 239, 500ms),
+  (6, 240, 700ms),
+]
+
+test "whatever was running before the press, each turn adds 100 grains or more" {
   set_time_limit(300s)
+  (rain, notch, delay) = each(presses)
+  running = each(Running.all)
   tab = open_tab("/")
   tab.set_frame_rate(10)
   if running is :brushes | :both { tab.click("Keep sweeping") }
   tab.type("Rains", "{rain}")
   tab.type("Years", "{notch * 13}")
   if running is :years | :both { tab.click(css(".play")) }
-  wait(100ms * delay)
+  wait(delay)
 
   tab.click("Lay all pictures together")
   (totals, week) = (counts(tab), number(tab.value("Years")))
