@@ -64,6 +64,11 @@ const sights: List<Sight> = Likeness.all.map(likeness => Sight.settled(likeness)
 pub const every_caption: List<Text> =
   sights.map(seen => caption(seen, false)) + [caption(:settled(:whole), true)]
 
+// The page keeps room for these, so one that was left out could make it jump.
+claim every seen: Sight {
+  every is_patient: Bool { every_caption.has(caption(seen, is_patient)) }
+}
+
 pub table Suggestion | label: Str {
   wait               | "Let the years pass"
   sweep_on           | "Keep sweeping"

@@ -135,11 +135,10 @@ test "in any window, no group's story moves anything, from the shortest to the l
 
   steer_to(tab, middle_grain)
   tab.click(handful)
-  before_sweeping = layouts(tab)
   tab.type("Sweeping", "55")
   expect tab.has_text(css(".story"), "This handful of 400 ends up at all nine stops.")
   expect tab.has_text(css(".story"), "Unswept, it would have ended up at all nine stops.")
-  expect_the_same_layouts(tab, before_sweeping)
+  expect_the_same_layouts(tab, before)
 }
 
 fn expect_whole_on_screen(tab: BrowserTab, selector: Str, width: Int, height: Int) {
