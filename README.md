@@ -20,12 +20,13 @@ It's HTML and SVG, written in Stet. Stet's pages are experimental, and this one 
 
 There are 12,800 grains. The brushes swap them between spots on the board, in round strokes. The board is scooped up clockwise, and each stop gets one unbroken run of the pour, which is a wedge of the *swept* board. The river never looks at a grain's color or home, so whatever picture a stop holds comes from the mixing.
 
-In site/src, the rules are in `mandala`, `sweep`, `river` and `pictures`, and the main proof is in `nothing_lost`. `likeness` and `gaps` choose a stop's caption, from all the grains that it will end up with. The caption waits until enough have arrived to show that. `group` finds a followed grain's neighbors and where they go, and `group_adds_up` has its proofs. `turns` decides which pictures get a turn when they're laid together. The state is in `scene`, `looking` and `following`, and the views start at `app`.
+In site/src, the rules are in `mandala`, `sweep`, `river` and `pictures`, and the main proof is in `nothing_lost`. `likeness` and `gaps` choose a stop's caption, from all the grains that it will end up with. The caption waits until enough have arrived to show that. `group` finds a followed grain's neighbors and where they go, and `group_adds_up` has its proofs. `turns` decides which pictures get a turn when they're laid together. The state is in `scene`, `looking` and `following`, and the views start at `app`. `room` keeps room for words that change.
 
 ## Laying the pictures together
 
+- If the years are passing, the press pauses them as Pause does, on the next notch. They stay paused, even when the pictures are taken apart, until Play or "Let the years pass" is pressed. Those and the sliders still work during the turns, and can then shrink the stack.
 - The pictures are laid from the Pouring Steps down to the Sea, and then the Travelers'. Turns are 450 ms apart, and the first comes at once.
-- A picture with fewer than 100 grains gets no turn, pause or heading. That goes by the totals on the map at each press, whatever the sliders or Play do next, and never by a group's numbers.
+- A picture with fewer than 100 grains gets no turn, pause or heading. That goes by the totals on the map at each press, once the years have come to rest, whatever the sliders or Play do next, and never by a group's numbers.
 - The last turn is headed "All Together", and has the closing caption, even if it's the only one.
 - A skipped picture's grains aren't left out. They come in with the next turn, or with the last if none follows, so "All Together" always has all 12,800.
 
@@ -38,6 +39,11 @@ In site/src, the rules are in `mandala`, `sweep`, `river` and `pictures`, and th
 - The followed grain's ring is finer in a group, and wider in a small picture, so that it doesn't hide the others.
 - Each place, and the large picture, has a badge with its number of the group. A screen reader gets a place's number as its button's description.
 - The story tells how many stops the group ends up at, and which gets the most. In a tie it names the one furthest upstream. After any sweeping it adds how many stops that would be unswept, and never says that the brushes spread or gathered them.
+
+## Holding still
+
+- A change of words or numbers never moves the map, the large picture or a button up or down, however far the page is scrolled, and never makes the page too wide. Touching a stop or tabbing may still scroll something into view.
+- So each heading, number, caption, story and label has room for the longest that could take its place, and a short one leaves some blank. The browser measures that room in its own font. Whether the picture's two buttons share a row depends on the window, and not on what they say.
 
 ## The rules
 
@@ -57,7 +63,7 @@ Laying the pictures together:
 
 - A picture gets a turn if it has 100 grains or more, and only then. The turns come in order.
 - There's always a turn, and the last leaves no grain out.
-- Every turn adds at least 100 grains to the stack, as long as the years and the rain stay as they are. While Play runs, a turn can add none, and the stack can shrink.
+- Every turn adds at least 100 grains to the stack, as long as the years and the rain stay as they are. That the press pauses the years is only tested.
 
 The captions. To judge a picture, the circle is cut into 36 patches. A *gap* is a point of the circle with no grain within a fifth of the radius.
 
@@ -66,6 +72,7 @@ The captions. To judge a picture, the circle is cut into 36 patches. A *gap* is 
 - A stop is called a wedge or ribbons only if it ends up with a gap, or with a patch that has under a fifth of an even share.
 - Once a stop is called a wedge, ribbons or whole, that stands in every later week. Another sweep or rain can change it.
 - Once all of a stop's sand has arrived, its caption never says "it's too soon to say".
+- The list of captions that the page keeps room for leaves none out. The room itself is only tested.
 
 Following grains. The first three rest on no two grains having the same home, which is only tested.
 
@@ -93,7 +100,7 @@ Following grains. The first three rest on no two grains having the same home, wh
 
 - The page draws what the rules work out. Page tests read back the dots, counts and captions, and compare the drawings with the rules, and the full stack with the original, dot by dot.
 - Sliding back in time retraces the same journeys. The scene is worked out afresh from the three sliders, and page tests compare the drawings before and after.
-- The turns are settled at the press, come 450 ms apart, and have the right headings and captions.
+- The turns are settled at the press, come 450 ms apart, and have the right headings and captions. Each adds at least 100 grains, even if Play or the brushes were running.
 - The wash is made from the shown picture's grains alone, at every place and in a stack.
 - Following a group changes no picture's sand, total, caption or wash. The grains that stand out are its members, and match the badges. Letting go restores every drawing.
 - Travelers stay between the banks. That's tried in every strength of rain: on the page at one moment, and in the rules for every lane along the whole river.
@@ -104,8 +111,11 @@ Following grains. The first three rest on no two grains having the same home, wh
 - A whole may have one patch with under a fifth of an even share, if that has a tenth.
 - No two grains have the same home.
 - The controls work, including when one interrupts another.
-- The page fits, and a touched stop's picture and each control that's tabbed to are clear of the sliders, in 16 windows from 320 by 300 pixels up. They include phones on their sides. In all of them, no name or number on the map overlaps another.
-- At 1380 by 860 and 1280 by 620, every button and the story are above the sliders with no scrolling. At 844 by 390 and 390 by 800, a touched stop's picture and its two buttons are in view, and stay put while a stack is laid.
+- The page fits, and a touched stop's picture and each control that's tabbed to are clear of the sliders, in 19 windows from 320 by 300 pixels up. They include phones on their sides. In all of them, no name or number on the map overlaps another.
+- Nothing moves up or down by more than 2 pixels, and nothing spills out sideways, in those 19 windows, with a mouse and with an emulated touch screen. That's tried with every caption and label, each turn of a stack, a group and none, and short and long stories. It's also tried with touch at a dozen scroll positions, in four of the windows.
+- With a mouse or touch, at 1380 by 860 and 1280 by 620, every button and the story are above the sliders with no scrolling. At 844 by 390 and 390 by 800, a touched stop's picture and its two buttons are in view, and stay put while a stack is laid.
+
+**Fonts.** The layout was tested in Liberation Sans and Liberation Serif. By hand, it also held still and fit the width in the wider DejaVu fonts, with touch. A phone's own font can't be known, and no real phone was tried. A wider font takes more lines, so less may be in view at once.
 
 **Measured by hand:** with no GPU, Play's busiest frames take about a twentieth longer with a handful than without.
 
