@@ -80,8 +80,10 @@ class Drawing:
         x, y, self.width = map(float, box.split())
 
         # Chromium paints from a whole pixel. A roundel is placed by its center, and not its corner.
+        # That's laid out in 64ths of a pixel, so one at exactly half mustn't be read as just under.
         inset = self.width / 2 if is_roundel else 0
-        self.x, self.y = (math.floor(edge + inset + 0.5) - inset for edge in (x, y))
+        placed = (round((edge + inset) * 64) / 64 for edge in (x, y))
+        self.x, self.y = (math.floor(at + 0.5) - inset for at in placed)
         self.left, self.top, self.units, _ = map(float, view_box.split())
         self.dots = {
             color: [(int(x), int(y)) for x, y in re.findall(r"M(-?\d+) (-?\d+)", path)]
