@@ -108,7 +108,7 @@ def photograph(name, window, steps, question):
         f'tab.screenshot("{name}")',
         f'{question}.join(";")',
     ])
-    command = ["stet", "eval", "site/src/reading.tests", "--json", line]
+    command = ["stet", "eval", "site/src/reading.tests", "--json", "--for", "2m", line]
     run = subprocess.run(command, capture_output=True, text=True, timeout=300)
     assert run.returncode == 0, run.stdout + run.stderr
     [report] = json.loads(run.stdout)["lines"]
