@@ -1,7 +1,8 @@
 import test_tabs { BrowserTab, css, open_tab, wait }
 import ./geometry { Point }
 import ./reading {
-  Pointer, counts, handful, open_following, open_with, slide_to_year, tallies, windows,
+  Pointer, counts, expect_in_view, handful, open_following, open_with, slide_to_year, tallies,
+  windows,
 }
 
 with test_tabs
@@ -74,16 +75,6 @@ test "in any window, tabbing either way shows each control, and a slider scrolls
       sliders = tab.bounding_box(css("[aria-label=Sliders]"))
       expect 0.0 <= control.y and control.y + control.height <= sliders.y
     }
-  }
-}
-
-fn expect_in_view(tab: BrowserTab, selector: Str, count: Int) {
-  sliders = tab.bounding_box(css("[aria-label=Sliders]"))
-  boxes = tab.bounding_boxes(css(selector))
-  expect boxes.size == count
-  for box in boxes {
-    expect 0.0 <= box.y and box.y + box.height <= sliders.y
-    expect 0.0 <= box.x and box.x + box.width <= sliders.width
   }
 }
 

@@ -1,7 +1,10 @@
 // A change of words or numbers moves no drawing or button up or down, and the page still fits.
 import test_tabs { BoundingBox, BrowserTab, css, wait }
 import ./geometry { Point }
-import ./reading { Pointer, handful, open_with, pinch, ring, slide_to_year, steer_to, windows }
+import ./reading {
+  Pointer, expect_whole_on_screen, handful, open_with, pinch, ring, slide_to_year, steer_to,
+  windows,
+}
 
 with test_tabs
 
@@ -139,12 +142,6 @@ test "in any window, no group's story moves anything, from the shortest to the l
   expect tab.has_text(css(".story"), "This handful of 400 ends up at all nine stops.")
   expect tab.has_text(css(".story"), "Unswept, it would have ended up at all nine stops.")
   expect_the_same_layouts(tab, before)
-}
-
-fn expect_whole_on_screen(tab: BrowserTab, selector: Str, width: Int, height: Int) {
-  box = tab.bounding_box(css(selector))
-  expect 0.0 <= box.x and box.x + box.width <= F64(width)
-  expect 0.0 <= box.y and box.y + box.height <= F64(height)
 }
 
 test "on the narrowest phone, a handful's badge fits at every turn" {

@@ -103,6 +103,22 @@ pub fn open_with(pointer: Pointer, width: Int, height: Int) -> BrowserTab {
   tab
 }
 
+pub fn expect_in_view(tab: BrowserTab, selector: Str, count: Int) {
+  sliders = tab.bounding_box(css("[aria-label=Sliders]"))
+  boxes = tab.bounding_boxes(css(selector))
+  expect boxes.size == count
+  for box in boxes {
+    expect 0.0 <= box.y and box.y + box.height <= sliders.y
+    expect 0.0 <= box.x and box.x + box.width <= sliders.width
+  }
+}
+
+pub fn expect_whole_on_screen(tab: BrowserTab, selector: Str, width: Int, height: Int) {
+  box = tab.bounding_box(css(selector))
+  expect 0.0 <= box.x and box.x + box.width <= F64(width)
+  expect 0.0 <= box.y and box.y + box.height <= F64(height)
+}
+
 pub fn slide_to_year(tab: BrowserTab, year: Int) { tab.type("Years", "{year * 52}") }
 
 pub fn ring(tab: BrowserTab, within: Str) -> Point {
