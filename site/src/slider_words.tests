@@ -1,6 +1,8 @@
 // Each slider's name and setting are whole and apart, and no setting moves a track.
 import test_tabs { BoundingBox, BrowserTab, css, wait }
-import ./reading { Pointer, expect_in_view, expect_whole_on_screen, open_with }
+import ./reading {
+  Pointer, expect_in_view, expect_whole_on_screen, open_with, slide_to_year, windows,
+}
 
 with test_tabs
 
@@ -17,6 +19,12 @@ fn expect_whole_and_apart(tab: BrowserTab) {
   shown = tab.bounding_boxes(css(".setting"))
   expect names.size == 3 and shown.size == 3
   for at, name in names { expect shown[at].x - (name.x + name.width) >= 6.0 }
+
+  parts = tab.bounding_boxes(css("{sliders} :is(label, .setting, input, small, button)"))
+  for at, part in parts { expect not parts[..at].any(other => other.overlaps(part)) }
+
+  // Words can't be made to fit by shrinking them, or by stacking them until they hide the page.
+  for words in names + shown { expect 18.0 <= words.height <= 25.0 }
 }
 
 fn choose_long_settings(tab: BrowserTab) {
@@ -73,4 +81,53 @@ test "with a mouse, long settings are clear of their names, and a laptop needs n
     expect_in_view(tab, ".stage button, .story p", 17)
     expect tab.bounding_box(css("main")).height == F64(height)
   }
+}
+
+// Checks the words at each of these sizes of window, and returns where the tracks are in each.
+fn tracks_at(tab: BrowserTab, sizes: [(Int, Int)]) -> List<List<BoundingBox>> {
+  sizes.map(((width, height)) => {
+    tab.resize(width, height)
+    expect_whole_and_apart(tab)
+    expect_whole_on_screen(tab, ".play", width, height)
+    tracks(tab)
+  })
+}
+
+// Goes from short settings to the longest. test/wide_font.py calls this too.
+fn expect_room_for_the_words(pointer: Pointer, sizes: [(Int, Int)]) {
+  tab = open_with(pointer, 1280, 800)
+  tab.type("Sweeping", "0")
+  tab.type("Rains", "0")
+  slide_to_year(tab, 60)
+  expect settings(tab) == ["Not at all", "Mist", "60 years"] and tab.is_visible("Replay")
+  before = tracks_at(tab, sizes)
+
+  choose_long_settings(tab)
+  tab.type("Sweeping", "55")
+  expect tracks_at(tab, sizes) == before
+}
+
+test "in any window, and at each width from 769 to 900, the words fit and the tracks hold still" {
+  set_time_limit(600s)
+  each_width = List.filled_by(900 - 768, at => (769 + at, 390))
+  expect_room_for_the_words(each(Pointer.all), windows + each_width)
+}
+
+// These are the narrowest windows with the sliders on two rows, and on one.
+test "where there's least room, every setting fits, and none moves a track" {
+  set_time_limit(600s)
+  (width, height) = each((320, 640), (769, 300))
+  tab = open_with(each(Pointer.all), width, height)
+  before = tracks(tab)
+  var seen = Set<Text>()
+  for step in 0..=61 {
+    tab.type("Sweeping", "{step % 61}")
+    tab.type("Rains", "{step % 9}")
+    if step <= 60 { slide_to_year(tab, step) } else { tab.type("Years", "13") }
+    for setting in settings(tab) { _ = seen.add(setting) }
+    expect_whole_and_apart(tab)
+    expect tracks(tab) == before
+  }
+
+  expect seen.size == 61 + 9 + 62
 }
