@@ -1,5 +1,6 @@
 import icons { Icon }
 import ./river
+import ./room { Steady }
 import ./scene
 import ./sweep
 import ./words
@@ -8,7 +9,9 @@ pub view Sliders() {
   <section aria-label="Sliders">
     <div class="slider">
       <label for="sweeping"><Icon name={icons.brush}/>"Sweeping"</label>
-      <span class="setting">{words.sweeping(scene.minutes)}</span>
+      <span class="setting">
+        <Steady text={words.sweeping(scene.minutes)} others={words.all_sweeps}/>
+      </span>
       <input
         id="sweeping"
         type="range"
@@ -22,7 +25,7 @@ pub view Sliders() {
     </div>
     <div class="slider">
       <label for="rains"><Icon name={icons.cloud_rain}/>"Rains"</label>
-      <span class="setting">{words.rains(scene.rain)}</span>
+      <span class="setting"><Steady text={words.rains(scene.rain)} others={words.all_rains}/></span>
       <input
         id="rains"
         type="range"
@@ -36,7 +39,7 @@ pub view Sliders() {
     </div>
     <div class="slider">
       <label for="years"><Icon name={icons.hourglass}/>"Years"</label>
-      <span class="setting">{words.time(scene.week)}</span>
+      <span class="setting"><Steady text={words.time(scene.week)} others={words.all_times}/></span>
       <input
         id="years"
         type="range"

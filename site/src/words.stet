@@ -43,6 +43,17 @@ pub fn time(week: Week) -> Text {
   if year(week) == 0 { "Under a year" } else { year(week).with_noun("year", "years") }
 }
 
+// All that each slider's setting can say. Which is the widest depends on the font.
+pub const all_sweeps = wordings(sweep.longest, minutes => sweeping(minutes))
+pub const all_rains = wordings(river.heaviest_rain, rain => rains(rain))
+pub const all_times = wordings(river.last_week, week => time(week))
+
+fn wordings(last: Int, word: fn(Int) -> Text) -> List<Text> {
+  var found = List<Text>()
+  for setting in 0..=last { _ = found.push_unique(word(setting)) }
+  found
+}
+
 expect [0, 1, 1200].map(grains) == ["0 grains", "1 grain", "1,200 grains"]
 expect [1, 8, 9].map(stops) == ["1 stop", "8 stops", "all nine stops"]
 expect sweeping(0) == "Not at all" and sweeping(1) == "Brief, 1 min"
