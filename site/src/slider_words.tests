@@ -13,7 +13,7 @@ fn settings(tab: BrowserTab) -> List<Text> { tab.texts(css(".setting")) }
 fn tracks(tab: BrowserTab) -> List<BoundingBox> { tab.bounding_boxes(css("{sliders} input")) }
 
 // Words can spill out of their box, so the boxes tell how far apart they are only if none does.
-fn expect_whole_and_apart(tab: BrowserTab) {
+fn expect_whole_and_apart(tab: BrowserTab, lines: Int = 1) {
   expect not tab.overflows_horizontally(css("html, {sliders} label, .setting"))
   names = tab.bounding_boxes(css("{sliders} label"))
   shown = tab.bounding_boxes(css(".setting"))
@@ -24,7 +24,7 @@ fn expect_whole_and_apart(tab: BrowserTab) {
   for at, part in parts { expect not parts[..at].any(other => other.overlaps(part)) }
 
   // Words can't be made to fit by shrinking them, or by stacking them until they hide the page.
-  for words in names + shown { expect 18.0 <= words.height <= 25.0 }
+  for words in names + shown { expect 18.0 <= words.height <= 25.0 * F64(lines) }
 }
 
 fn choose_long_settings(tab: BrowserTab) {
@@ -84,27 +84,27 @@ test "with a mouse, long settings are clear of their names, and a laptop needs n
 }
 
 // Checks the words at each of these sizes of window, and returns where the tracks are in each.
-fn tracks_at(tab: BrowserTab, sizes: [(Int, Int)]) -> List<List<BoundingBox>> {
+fn tracks_at(tab: BrowserTab, sizes: [(Int, Int)], lines: Int) -> List<List<BoundingBox>> {
   sizes.map(((width, height)) => {
     tab.resize(width, height)
-    expect_whole_and_apart(tab)
+    expect_whole_and_apart(tab, lines: lines)
     expect_whole_on_screen(tab, ".play", width, height)
     tracks(tab)
   })
 }
 
 // Goes from short settings to the longest. test/wide_font.py calls this too.
-fn expect_room_for_the_words(pointer: Pointer, sizes: [(Int, Int)]) {
+fn expect_room_for_the_words(pointer: Pointer, sizes: [(Int, Int)], lines: Int = 1) {
   tab = open_with(pointer, 1280, 800)
   tab.type("Sweeping", "0")
   tab.type("Rains", "0")
   slide_to_year(tab, 60)
   expect settings(tab) == ["Not at all", "Mist", "60 years"] and tab.is_visible("Replay")
-  before = tracks_at(tab, sizes)
+  before = tracks_at(tab, sizes, lines)
 
   choose_long_settings(tab)
   tab.type("Sweeping", "55")
-  expect tracks_at(tab, sizes) == before
+  expect tracks_at(tab, sizes, lines) == before
 }
 
 test "in any window, and at each width from 769 to 900, the words fit and the tracks hold still" {

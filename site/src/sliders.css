@@ -5,8 +5,8 @@ section {
   z-index: 1;
   display: grid;
 
-  /* Sweeping has the longest words, and takes the room that they need from the others. */
-  grid-template-columns: minmax(max-content, 1fr) 0.8fr 1.3fr auto;
+  /* Sweeping has the longest words, and takes what they need from any room that the others can spare. */
+  grid-template-columns: minmax(26%, max-content) 0.8fr 1.3fr auto;
   gap: 0.4rem clamp(1.2rem, 3vw, 3rem);
   align-items: center;
   padding: 0.8rem var(--margin);
