@@ -13,7 +13,7 @@ It's HTML and SVG, written in Stet. Stet's pages are experimental, and this one 
     stet run --watch       # serves it, with Node 22.15 or later
     stet prove             # proves the claims
     stet test              # runs the tests, some of them in Chromium
-    stet test --scripts    # also checks screenshots, with Python 3.10 or later
+    stet test --scripts    # also checks screenshots and wide fonts, with Python 3.10 or later
     stet release           # writes the site to site/dist
 
 ## How it works
@@ -44,6 +44,11 @@ In site/src, the rules are in `mandala`, `sweep`, `river` and `pictures`, and th
 
 - A change of words or numbers never moves the map, the large picture or a button up or down, however far the page is scrolled, and never makes the page too wide. Touching a stop or tabbing may still scroll something into view.
 - So each heading, number, caption, story and label has room for the longest that could take its place, and a short one leaves some blank. The browser measures that room in its own font. Whether the picture's two buttons share a row depends on the window, and not on what they say.
+
+## The sliders' words
+
+- Each slider's name and its setting are whole, and at least 6 pixels apart. Neither runs into other words, or into Play.
+- A setting has room for all that it can say, so changing it never moves a track or changes its length. In a font that's too wide for the window, the setting takes a second line.
 
 ## The rules
 
@@ -113,9 +118,10 @@ Following grains. The first three rest on no two grains having the same home, wh
 - The controls work, including when one interrupts another.
 - The page fits, and a touched stop's picture and each control that's tabbed to are clear of the sliders, in 19 windows from 320 by 300 pixels up. They include phones on their sides. In all of them, no name or number on the map overlaps another.
 - Nothing moves up or down by more than 2 pixels, and nothing spills out sideways, in those 19 windows, with a mouse and with an emulated touch screen. That's tried with every caption and label, each turn of a stack, a group and none, and short and long stories. It's also tried with touch at a dozen scroll positions, in four of the windows.
+- The sliders' words are whole and apart, Play is on the screen and no track moves, with a mouse and with touch. That's tried with short and long settings in those 19 windows and at every width from 769 to 900, and with every setting at 320 and 769 wide.
 - With a mouse or touch, at 1380 by 860 and 1280 by 620, every button and the story are above the sliders with no scrolling. At 844 by 390 and 390 by 800, a touched stop's picture and its two buttons are in view, and stay put while a stack is laid.
 
-**Fonts.** The layout was tested in Liberation Sans and Liberation Serif. By hand, it also held still and fit the width in the wider DejaVu fonts, with touch. A phone's own font can't be known, and no real phone was tried. A wider font takes more lines, so less may be in view at once.
+**Fonts.** The layout was tested in Liberation Sans and Liberation Serif. test/wide_font.py also tries the sliders' words in DejaVu Sans and DejaVu Sans Mono, in the 19 windows. By hand, the page also held still and fit the width in the wider DejaVu fonts, with touch. A phone's own font can't be known, and no real phone was tried. A wider font takes more lines, so less may be in view at once.
 
 **Measured by hand:** with no GPU, Play's busiest frames take about a twentieth longer with a handful than without.
 
