@@ -289,3 +289,31 @@ test "whatever was running before the press, each turn adds 100 grains or more" 
 
   expect laid == 12_800
 }
+
+test "when the years are over, the full stack's suggestion replays them and keeps every grain" {
+  set_time_limit(120s)
+  tab = open_tab("/")
+  tab.set_frame_rate(4)
+  slide_to_year(tab, 60)
+  _ = watch_turns(tab)
+  expect heading(tab) == "All Together" and tab.is_visible("Replay")
+
+  tab.click("Let the years pass")
+  expect tab.value("Years") == "0" and tab.texts(css(".play")) == ["Pause"]
+  wait(1s)
+  expect number(tab.value("Years")) > 52 and drawn(tab, "#picture").size == 12_800
+}
+
+test "laying the pictures together doesn't pause the brushes" {
+  set_time_limit(120s)
+  tab = open_tab("/")
+  tab.click("Keep sweeping")
+  tab.click("Lay all pictures together")
+  wait(7s)
+  expect tab.texts(css(".setting")) == ["Patient, 60 min", "Steady", "24 years"]
+
+  tab.click("Take the pictures apart")
+  expect heading(tab) == "Footbridge" and tab.texts(css(".share")) == ["1,326 of 12,800 grains"]
+  expect tab.has_text(css(".caption"), "The whole mandala")
+  expect tab.texts(css("#viewer .primary")) == ["Visit the smallest stop"]
+}

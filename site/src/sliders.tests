@@ -1,4 +1,4 @@
-import test_tabs { open_tab, wait }
+import test_tabs { css, open_tab, wait }
 import ./reading { counts, drawn, number, slide_to_year }
 
 with test_tabs
@@ -61,4 +61,30 @@ test "the years wait while the tab is hidden" {
 
   // That's 0.6 seconds in view, and a quarter of a second at most for the gap.
   expect tab.is_visible("25 years") and tab.is_visible("Pause")
+}
+
+test "the rains are named from Mist to Monsoon" {
+  tab = open_tab("/")
+  names = List.filled_by(9, rain => {
+    tab.type("Rains", "{rain}")
+    tab.texts(css(".setting"))[1]
+  })
+
+  expect names == [
+    "Mist", "Drizzle", "Light", "Showery", "Steady", "Soaking", "Heavy", "Torrential", "Monsoon",
+  ]
+}
+
+test "a screen reader gets each slider's setting in words, and the large picture's name" {
+  tab = open_tab("/")
+  tab.type("Sweeping", "0")
+  tab.type("Rains", "3")
+  tab.type("Years", "39")
+  for (slider, setting) in [
+    ("Sweeping", "Not at all"), ("Rains", "Showery"), ("Years", "Under a year"),
+  ] {
+    expect tab.attribute(slider, "aria-valuetext") == setting
+  }
+
+  expect tab.name_of(css("#picture svg")) == "Footbridge: its grains, drawn where they first lay"
 }

@@ -80,3 +80,25 @@ test "in any rains, the story's stops are those that the map ends with, swept or
   // Otherwise a comparison that ignored the rain would pass.
   expect comparisons.size > 1
 }
+
+// Unswept or after a brief sweep, this is among the first sand to be poured.
+const early_grain = Point { x: 194, y: -700 }
+
+test "a grain that never leaves the steps has the same story from the start" with test_tabs {
+  set_time_limit(120s)
+  tab = open_following("One grain", early_grain)
+  tab.type("Sweeping", "0")
+  for year in [24, 0] {
+    slide_to_year(tab, year)
+    expect told(tab) == "This jade grain has lodged in the Pouring Steps for good."
+  }
+}
+
+test "the Pouring Steps can get the most of a group" with test_tabs {
+  set_time_limit(120s)
+  tab = open_following(pinch, early_grain)
+  slide_to_year(tab, 60)
+  expect tallies(tab) == [93, 7, 0, 0, 0, 0, 0, 0, 0, 0]
+  expect told(tab)
+    == "This pinch of 100 ends up at 2 stops. The Pouring Steps get the most, with 93 grains. Unswept, it would have ended up at 1 stop."
+}
