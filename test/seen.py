@@ -29,6 +29,14 @@ PHONE = (390, 1400, 4)
 ROUNDELS = [f".station:nth-of-type({number}) svg" for number in range(1, 11)]
 DRAWINGS = ["#laid svg", "#swept svg", "#scoop", "#afloat", "#picture svg"] + ROUNDELS
 
+# The page tests' helpers that a script's steps may use.
+IMPORTS = [
+    "import ./controls { handful, slide_to_year, steer_to }",
+    "import ./drawings { ring }",
+    "import ./grains { petal }",
+    "import ../geometry { Point }",
+]
+
 
 class Screenshot:
     def __init__(self, path, ratio):
@@ -108,10 +116,11 @@ def photograph(name, window, steps, question):
         f'tab.screenshot("{name}")',
         f'{question}.join(";")',
     ])
-    command = ["stet", "eval", "site/src/reading.tests", "--json", "--for", "2m", line]
-    run = subprocess.run(command, capture_output=True, text=True, timeout=300)
+    command = ["stet", "eval", "site/src/helpers/for_scripts.tests", "--json", "--for", "2m"]
+    lines = "\n".join([*IMPORTS, line])
+    run = subprocess.run(command, input=lines, capture_output=True, text=True, timeout=300)
     assert run.returncode == 0, run.stdout + run.stderr
-    [report] = json.loads(run.stdout)["lines"]
+    report = json.loads(run.stdout)["lines"][-1]
     assert [case["ending"] for case in report["cases"]] == ["finished"], report
 
     answers = report["cases"][0]["results"][-1].strip('"').split(";")

@@ -1,9 +1,8 @@
-import test_tabs { BrowserTab, css, open_tab, wait }
+import test_tabs { css, open_tab, wait }
 import ./geometry { Point }
-import ./reading {
-  Pointer, counts, expect_in_view, handful, open_following, open_with, slide_to_year, tallies,
-  windows,
-}
+import ./helpers/controls { handful, open_following, slide_to_year }
+import ./helpers/layout { Pointer, expect_in_view, open_with, windows }
+import ./helpers/readouts { counts, heading, tallies }
 
 with test_tabs
 
@@ -16,7 +15,7 @@ test "a stop can be chosen from the keyboard" {
   tab.focus("Footbridge")
   tab.press("tab")
   tab.press("enter")
-  expect tab.texts(css("#viewer h2")) == ["Water Mill"]
+  expect heading(tab) == "Water Mill"
 }
 
 test "on a phone, tabbing to the sea brings it out from behind the sliders" {

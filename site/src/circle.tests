@@ -1,5 +1,5 @@
 import test_tabs { open_tab }
-import ./reading { drawn }
+import ./helpers/drawings { drawn }
 
 with test_tabs
 

@@ -1,9 +1,9 @@
 import random
 import test_tabs { BrowserTab, css, open_tab, wait }
-import ./reading {
-  Dot, bright, counts, drawn, handful, in_order, key_toward, open_following, petal, pinch, rims,
-  ring, roundel, slide_to_year, tallies, touch,
-}
+import ./helpers/controls { handful, key_toward, open_following, pinch, slide_to_year, touch }
+import ./helpers/drawings { Dot, bright, drawn, in_order, rims, ring, roundel }
+import ./helpers/grains { petal }
+import ./helpers/readouts { counts, ringed, says, tallies, titles, told }
 import ./sweep
 
 with test_tabs
@@ -19,12 +19,12 @@ test "a touched grain is ringed at its home, where it was swept, and along its w
 
   color = drawn(tab, "#laid").first_where(dot => dot.at == home)?.color else panic("no such grain")
   expect drawn(tab, "#scoop").has(Dot { at: ring(tab, "#scoop"), color })
-  expect tab.has_text(css(".story"), "This {color.name} grain reached the Footbridge")
+  expect told(tab).contains("This {color.name} grain reached the Footbridge")
   expect ring(tab, "button[aria-label='Footbridge']") == home and tab.count(css("#map .ring")) == 1
 
   for year in 1..24 {
     slide_to_year(tab, year)
-    if not tab.has_text(css(".story"), "is waiting") { break }
+    if not told(tab).contains("is waiting") { break }
   }
 
   expect drawn(tab, "#afloat").has(Dot { at: ring(tab, "#followed"), color })
@@ -63,9 +63,9 @@ test "the same grain is followed through any sweep, until it's let go" {
   home = ring(tab, "#laid")
   for minutes in ["0", "30", "60"] {
     tab.type("Sweeping", minutes)
-    [stop] = tab.texts(css(".station:has(.ring) .name")) else panic("it should be at one stop")
+    [stop] = ringed(tab) else panic("it should be at one stop")
     expect ring(tab, "#laid") == home and roundel(tab, stop).any(dot => dot.at == home)
-    expect tab.has_text(css(".story"), stop)
+    expect told(tab).contains(stop)
   }
 
   tab.click("Let it go")
@@ -78,27 +78,27 @@ test "a followed grain's story keeps to the year in which it really settles" {
   slide_to_year(tab, 60)
   tab.click("Gorge Pool")
   tab.click("Follow a grain")
-  story = tab.texts(css(".story p"))[0]
+  story = told(tab)
   [year] =
     story.words().list().filter_map(word => word.to_int()) else panic("it should give a year")
 
   tab.type("Years", "{year * 52 - 13}")
-  expect tab.texts(css(".station:has(.ring) .name")) == ["Travelers"]
-  expect tab.has_text(css(".story"), "It will reach the Gorge Pool {year} years after")
+  expect ringed(tab) == ["Travelers"]
+  expect told(tab).contains("It will reach the Gorge Pool {year} years after")
   slide_to_year(tab, year + 1)
-  expect tab.texts(css(".station:has(.ring) .name")) == ["Gorge Pool"]
+  expect ringed(tab) == ["Gorge Pool"]
 }
 
 test "the button picks a grain from the large picture, or from anywhere if that's empty" {
   tab = open_tab("/")
   tab.click("Little Sandbar")
   tab.click("Follow a grain")
-  expect tab.has_text(css(".story"), "reached the Little Sandbar")
+  expect told(tab).contains("reached the Little Sandbar")
 
   tab.click("Let it go")
   slide_to_year(tab, 0)
   tab.click("Follow a grain")
-  expect tab.texts(css(".station:has(.ring) .name")) == ["Pouring Steps"]
+  expect ringed(tab) == ["Pouring Steps"]
 }
 
 test "the arrow keys move from the followed grain to its neighbor" {
@@ -141,7 +141,7 @@ test "a grain that can be touched can be reached with the arrow keys too" {
       tab.press(key_toward(here, aim.at))
     }
 
-    expect ring(tab, disc) == aim.at and tab.has_text(css(".story"), "This {aim.color.name} grain")
+    expect ring(tab, disc) == aim.at and told(tab).contains("This {aim.color.name} grain")
   }
 }
 
@@ -161,7 +161,7 @@ test "each place says how many of the group it has, whatever the sliders do" {
   tab.type("Rains", "8")
   expect tallies(tab) == [29, 48, 30, 47, 39, 21, 29, 30, 127, 0]
 
-  for at, title in tab.texts(css(".station .name")) {
+  for at, title in titles(tab) {
     description = tab.attribute(title, "aria-describedby") else panic("it isn't read out")
     expect tab.texts(css("#{description}")) == ["{tallies(tab)[at]} of the handful"]
   }
@@ -181,7 +181,7 @@ test "a pinch that's touched at a stop comes from the whole mandala, and a stack
 
   tab.click("Little Sandbar")
   expect tab.texts(css("hgroup :is(.share, .tally)")) == ["605 of 12,800 grains", "3 of the pinch"]
-  expect tab.has_text(css(".caption"), "The whole mandala, faintly.")
+  expect says(tab, "The whole mandala, faintly.")
 
   tab.click("Lay all pictures together")
   wait(200ms)
@@ -199,7 +199,7 @@ test "choosing a group picks a grain, and letting go keeps the size until a relo
   expect tab.is_focused("One grain") and tab.count(css(".ring")) == 0
 
   for key in ["tab", "tab", "enter"] { tab.press(key) }
-  expect tab.texts(css(".station:has(.ring) .name")) == ["Footbridge"] and tallies(tab).sum() == 400
+  expect ringed(tab) == ["Footbridge"] and tallies(tab).sum() == 400
 
   tab.click("Let it go")
   expect tab.count(css(".ring, .tally, [aria-describedby]")) == 0
@@ -280,7 +280,7 @@ test "each picture keeps all its sand, and the members that it counts stand out 
 
   followed = Set.of(bright(tab, "#laid"))
   about_all = css(".count, .share, .caption")
-  for at, title in tab.texts(css(".station .name")) {
+  for at, title in titles(tab) {
     for one in [tab, plain] { one.click(title) }
     all = roundel(plain, title)
     own = all.filter(dot => followed.has(dot))
@@ -352,7 +352,7 @@ test "sliding back in time finds the group where it was" {
 
 fn every_drawing(tab: BrowserTab) -> List<List<Dot>> {
   ["#laid", "#swept", "#scoop", "#afloat", "#picture", ".glow"].map(drawing => drawn(tab, drawing))
-    + tab.texts(css(".station .name")).map(title => roundel(tab, title))
+    + titles(tab).map(title => roundel(tab, title))
 }
 
 test "letting a group go leaves every drawing as it was on opening" {

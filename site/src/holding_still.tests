@@ -1,10 +1,10 @@
 // A change of words or numbers moves no drawing or button up or down, and the page still fits.
 import test_tabs { BoundingBox, BrowserTab, css, wait }
 import ./geometry { Point }
-import ./reading {
-  Pointer, expect_whole_on_screen, handful, open_with, pinch, ring, slide_to_year, steer_to,
-  windows,
-}
+import ./helpers/controls { handful, pinch, slide_to_year, steer_to }
+import ./helpers/drawings { ring }
+import ./helpers/layout { Pointer, expect_whole_on_screen, open_with, windows }
+import ./helpers/readouts { says, told }
 
 with test_tabs
 
@@ -53,7 +53,7 @@ test "at the foot of a phone's page, a touched grain stays under the finger" {
   before = levels(tab)
   for _ in 0..2 {
     press_picture(tab, pointer, jade_grain)
-    expect ring(tab, "#picture") == jade_grain and tab.has_text(css(".story"), "This jade grain")
+    expect ring(tab, "#picture") == jade_grain and told(tab).contains("This jade grain")
     expect_to_stay_put(tab, before)
   }
 
@@ -70,7 +70,7 @@ test "nothing moves when a pinch's story loses a sentence, or gets it back" {
   before = levels(tab)
   for minutes in [0, 1] {
     tab.type("Sweeping", "{minutes}")
-    expect tab.has_text(css(".story"), "Unswept") == (minutes > 0)
+    expect told(tab).contains("Unswept") == (minutes > 0)
     expect_to_stay_put(tab, before)
   }
 }
@@ -117,7 +117,7 @@ test "in any window, no grain's story moves anything, and nor does letting it go
   steer_to(tab, middle_grain)
   for (year, words) in [(0, "is waiting"), (15, "has left"), (60, "there it stays")] {
     slide_to_year(tab, year)
-    expect tab.has_text(css(".story"), words)
+    expect told(tab).contains(words)
     expect_the_same_layouts(tab, before)
   }
 
@@ -133,14 +133,14 @@ test "in any window, no group's story moves anything, from the shortest to the l
   tab.click(pinch)
   before = layouts(tab)
   tab.type("Sweeping", "0")
-  expect tab.texts(css(".story p")) == ["All 100 grains of this pinch end up at the Footbridge."]
+  expect told(tab) == "All 100 grains of this pinch end up at the Footbridge."
   expect_the_same_layouts(tab, before)
 
   steer_to(tab, middle_grain)
   tab.click(handful)
   tab.type("Sweeping", "55")
-  expect tab.has_text(css(".story"), "This handful of 400 ends up at all nine stops.")
-  expect tab.has_text(css(".story"), "Unswept, it would have ended up at all nine stops.")
+  expect told(tab).contains("This handful of 400 ends up at all nine stops.")
+  expect told(tab).contains("Unswept, it would have ended up at all nine stops.")
   expect_the_same_layouts(tab, before)
 }
 
@@ -217,7 +217,7 @@ test "in any window, no group, caption, suggestion or setting moves anything" {
     tab.type("Sweeping", "{minutes}")
     slide_to_year(tab, year)
     tab.click(place)
-    expect tab.has_text(css(".caption"), caption)
+    expect says(tab, caption)
     expect_the_same_layouts(tab, before)
   }
 }

@@ -1,7 +1,8 @@
 import test_tabs { BrowserTab, css, open_tab, wait }
-import ./reading {
-  counts, drawn, in_order, number, open_following, petal, pinch, roundel, slide_to_year,
-}
+import ./helpers/controls { open_following, pinch, slide_to_year }
+import ./helpers/drawings { drawn, in_order, roundel }
+import ./helpers/grains { petal }
+import ./helpers/readouts { counts, heading, is_closing, number, says, settings, share }
 
 with test_tabs
 
@@ -9,19 +10,19 @@ test "the stack grows a picture at a time, and the travelers complete it" {
   tab = open_tab("/")
   tab.click("Lay all pictures together")
   wait(500ms)
-  expect tab.texts(css("#viewer h2")) == ["+ Footbridge"]
+  expect heading(tab) == "+ Footbridge"
   expect tab.texts(css(".station[aria-pressed=true] .name")) == ["Pouring Steps", "Footbridge"]
   expect drawn(tab, "#picture")
     == in_order(roundel(tab, "Pouring Steps") + roundel(tab, "Footbridge"))
 
   wait(450ms * 7)
-  expect tab.texts(css("#viewer h2")) == ["+ Sea"]
-  expect tab.has_text(css(".caption"), "One picture is laid over another.")
+  expect heading(tab) == "+ Sea"
+  expect says(tab, "One picture is laid over another.")
   expect drawn(tab, "#picture").size == 12_800 - counts(tab)[9]
 
   wait(450ms)
   expect tab.is_visible("All Together") and tab.is_visible("All 12,800 grains")
-  expect tab.has_text(css(".caption"), "Every grain is somewhere.")
+  expect is_closing(tab)
   expect drawn(tab, "#picture") == drawn(tab, "#laid")
 }
 
@@ -51,17 +52,11 @@ test "a stack that's taken apart goes back to the last stop, and can be laid afr
   tab.click("Lay all pictures together")
   wait(2s)
   tab.click("Take the pictures apart")
-  expect tab.texts(css("#viewer h2")) == ["Sea"]
+  expect heading(tab) == "Sea"
   tab.click("Lay all pictures together")
-  expect tab.texts(css("#viewer h2")) == ["Pouring Steps"]
+  expect heading(tab) == "Pouring Steps"
   wait(5s)
   expect tab.is_visible("All Together")
-}
-
-fn heading(tab: BrowserTab) -> Text { tab.texts(css("#viewer h2"))[0] }
-
-fn is_closing(tab: BrowserTab) -> Bool {
-  tab.has_text(css(".caption"), "Every grain is somewhere.")
 }
 
 // Lays the pictures together, and gives each turn's heading and number of dots. Each turn must last
@@ -72,7 +67,7 @@ fn watch_turns(tab: BrowserTab) -> List<(Text, Int)> {
   for _ in places {
     (title, size) = (heading(tab), drawn(tab, "#picture").size)
     seen.push((title, size))
-    expect tab.has_text(css(".share"), "{size.with_commas()} ")
+    expect share(tab).contains("{size.with_commas()} ")
     expect is_closing(tab) == (title == "All Together")
     if is_closing(tab) { break }
 
@@ -281,7 +276,7 @@ test "whatever was running before the press, each turn adds 100 grains or more" 
 
   var laid = 0
   for _ in 0..totals.count(total => total >= 100) {
-    size = number(tab.texts(css(".share"))[0].replace("All ", "").cut(' ').0)
+    size = number(share(tab).replace("All ", "").cut(' ').0)
     expect size >= laid + 100 and counts(tab) == totals
     laid = size
     wait(450ms)
@@ -310,10 +305,10 @@ test "laying the pictures together doesn't pause the brushes" {
   tab.click("Keep sweeping")
   tab.click("Lay all pictures together")
   wait(7s)
-  expect tab.texts(css(".setting")) == ["Patient, 60 min", "Steady", "24 years"]
+  expect settings(tab) == ["Patient, 60 min", "Steady", "24 years"]
 
   tab.click("Take the pictures apart")
-  expect heading(tab) == "Footbridge" and tab.texts(css(".share")) == ["1,326 of 12,800 grains"]
-  expect tab.has_text(css(".caption"), "The whole mandala")
+  expect heading(tab) == "Footbridge" and share(tab) == "1,326 of 12,800 grains"
+  expect says(tab, "The whole mandala")
   expect tab.texts(css("#viewer .primary")) == ["Visit the smallest stop"]
 }

@@ -1,7 +1,8 @@
 // The proofs stop at the rules' answers. These tests check that the page draws those answers.
 import test_tabs { BrowserTab, open_tab }
+import ./helpers/drawings { Dot, drawn, in_order, roundel }
+import ./helpers/readouts { counts }
 import ./mandala { Grain }
-import ./reading { Dot, counts, drawn, in_order, roundel }
 import ./route
 import ./words
 

@@ -1,14 +1,12 @@
 // Each slider's name and setting are whole and apart, and no setting moves a track.
 import test_tabs { BoundingBox, BrowserTab, css, wait }
-import ./reading {
-  Pointer, expect_in_view, expect_whole_on_screen, open_with, slide_to_year, windows,
-}
+import ./helpers/controls { slide_to_year }
+import ./helpers/layout { Pointer, expect_in_view, expect_whole_on_screen, open_with, windows }
+import ./helpers/readouts { settings }
 
 with test_tabs
 
 const sliders = "[aria-label=Sliders]"
-
-fn settings(tab: BrowserTab) -> List<Text> { tab.texts(css(".setting")) }
 
 fn tracks(tab: BrowserTab) -> List<BoundingBox> { tab.bounding_boxes(css("{sliders} input")) }
 

@@ -1,5 +1,7 @@
 import test_tabs { css, open_tab, wait }
-import ./reading { counts, drawn, number, slide_to_year }
+import ./helpers/controls { slide_to_year }
+import ./helpers/drawings { drawn }
+import ./helpers/readouts { counts, number, settings }
 
 with test_tabs
 
@@ -67,7 +69,7 @@ test "the rains are named from Mist to Monsoon" {
   tab = open_tab("/")
   names = List.filled_by(9, rain => {
     tab.type("Rains", "{rain}")
-    tab.texts(css(".setting"))[1]
+    settings(tab)[1]
   })
 
   expect names == [

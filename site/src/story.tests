@@ -1,8 +1,8 @@
-import test_tabs { BrowserTab, css }
+import test_tabs
 import ./geometry { Point }
-import ./reading { handful, open_following, petal, pinch, slide_to_year, steer_to, tallies }
-
-fn told(tab: BrowserTab) -> Text { tab.texts(css(".story p"))[0] }
+import ./helpers/controls { handful, open_following, pinch, slide_to_year, steer_to }
+import ./helpers/grains { petal }
+import ./helpers/readouts { tallies, told }
 
 test "a group's story tells of the end, so it's the same in every year" with test_tabs {
   set_time_limit(120s)

@@ -1,8 +1,8 @@
 import test_tabs { BrowserTab, css, open_tab }
+import ./helpers/controls { handful, open_following, slide_to_year }
+import ./helpers/drawings { drawn, in_order, painted, roundel }
+import ./helpers/readouts { counts, number, settings, titles }
 import ./pattern { Color }
-import ./reading {
-  counts, drawn, handful, in_order, number, open_following, painted, roundel, slide_to_year,
-}
 
 with test_tabs
 
@@ -14,14 +14,14 @@ test "the sand starts at the steps, and the rains decide where it ends" {
   expect counts(tab) == [1144, 1672, 1232, 1584, 1320, 880, 1144, 1232, 2592, 0]
   tab.type("Rains", "8")
   expect counts(tab) == [988, 1444, 1064, 1368, 1140, 760, 988, 1064, 3984, 0]
-  expect tab.texts(css(".setting")) == ["Brief, 3 min", "Monsoon", "60 years"]
+  expect settings(tab) == ["Brief, 3 min", "Monsoon", "60 years"]
 }
 
 test "the roundels hold what their counts say, and add up to the original" {
   tab = open_tab("/")
   tab.type("Sweeping", each("2", "60"))
   slide_to_year(tab, 7)
-  all = tab.texts(css(".station .name")).map(title => roundel(tab, title))
+  all = titles(tab).map(title => roundel(tab, title))
   expect all.map(picture => picture.size) == counts(tab)
   expect in_order(all.flat_map(picture => picture)) == drawn(tab, "#laid")
 }

@@ -1,19 +1,19 @@
 import test_tabs { BrowserTab, css, open_tab, wait }
 import ./geometry { Point, origin }
-import ./reading { Dot, counts, drawn, in_order, roundel, slide_to_year }
+import ./helpers/controls { slide_to_year }
+import ./helpers/drawings { Dot, drawn, in_order, roundel }
+import ./helpers/readouts { counts, heading, says, share, titles }
 
 with test_tabs
-
-fn says(tab: BrowserTab, text: Str) -> Bool { tab.has_text(css(".caption"), text) }
 
 test "touching a place shows its own grains, name and count" {
   set_time_limit(120s)
   tab = open_tab("/")
-  for at, title in tab.texts(css(".station .name")) {
+  for at, title in titles(tab) {
     tab.click(title)
-    expect tab.texts(css("#viewer h2")) == [title]
+    expect heading(tab) == title
     expect tab.texts(css(".station[aria-pressed=true] .name")) == [title]
-    expect tab.texts(css(".share")) == ["{counts(tab)[at].with_commas()} of 12,800 grains"]
+    expect share(tab) == "{counts(tab)[at].with_commas()} of 12,800 grains"
     expect drawn(tab, "#picture") == roundel(tab, title)
   }
 }
@@ -28,7 +28,7 @@ test "the wash is made from a place's own grains, and from no others" {
   set_time_limit(120s)
   tab = open_tab("/")
   tab.type("Sweeping", each("3", "60"))
-  for title in tab.texts(css(".station .name")) {
+  for title in titles(tab) {
     tab.click(title)
     (own, layers) = (roundel(tab, title), wash(tab))
     expect not layers.is_empty() and layers.all(layer => layer == own)
@@ -157,7 +157,7 @@ test "the suggestions lead from the wedge to the whole at the smallest stop, and
   wait(7s)
   expect tab.value("Sweeping") == "60"
   tab.click("Visit the smallest stop")
-  expect tab.texts(css("#viewer h2")) == ["Little Sandbar"] and says(tab, "The whole mandala")
+  expect heading(tab) == "Little Sandbar" and says(tab, "The whole mandala")
   expect counts(tab).min() == drawn(tab, "#picture").size
   tab.click("Try a brief sweep")
   expect tab.value("Sweeping") == "3" and not says(tab, "The whole mandala")
