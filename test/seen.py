@@ -31,7 +31,7 @@ DRAWINGS = ["#laid svg", "#swept svg", "#scoop", "#afloat", "#picture svg"] + RO
 
 # The page tests' helpers that a script's steps may use.
 IMPORTS = [
-    "import ./controls { handful, slide_to_year, steer_to }",
+    "import ./controls { handful, slide, steer_to }",
     "import ./drawings { ring }",
     "import ./grains { petal }",
     "import ../geometry { Point }",

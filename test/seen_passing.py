@@ -30,7 +30,7 @@ def under_bare_slate(disc, river):
 
 
 def expect_travelers_to_be_hidden():
-    page = drawings("passing", DESKTOP, FOLLOW + ["slide_to_year(tab, 15)"])
+    page = drawings("passing", DESKTOP, FOLLOW + ["slide(tab, year: 15)"])
     members, travelers = page["river"]
     for svg in ROUNDELS[:9]:
         _, disc = page[svg]

@@ -1,6 +1,6 @@
 import test_tabs { css, open_tab, wait }
 import ./geometry { Point }
-import ./helpers/controls { handful, open_following, slide_to_year }
+import ./helpers/controls { handful, open_following, slide }
 import ./helpers/layout { Pointer, expect_in_view, open_with, windows }
 import ./helpers/readouts { counts, heading, tallies }
 
@@ -30,8 +30,7 @@ test "on a phone, tabbing to the sea brings it out from behind the sliders" {
 test "in any window, the page fits and a touched stop's picture is clear of the sliders" {
   set_time_limit(300s)
   tab = open_tab("/")
-  tab.type("Sweeping", "44")
-  tab.type("Rains", "7")
+  slide(tab, minutes: 44, rain: 7)
   for (width, height) in windows {
     tab.resize(width, height)
     expect not tab.overflows_horizontally(css("html"))
@@ -93,8 +92,7 @@ test "on a laptop, every button and the story are whole above the sliders, with 
   for choice in ["Follow a grain", handful, "Let it go"] {
     tab.click(choice)
     for (minutes, year, place) in wordy_scenes {
-      tab.type("Sweeping", "{minutes}")
-      slide_to_year(tab, year)
+      slide(tab, minutes: minutes, year: year)
       tab.click(place)
       expect_in_view(tab, everything, 20)
 
@@ -110,8 +108,7 @@ test "on a phone, a touched stop's picture and both buttons stay in view while a
   tab = open_with(each(Pointer.all), width, height)
   tab.click(each("One grain", handful))
   for (minutes, year, place) in wordy_scenes {
-    tab.type("Sweeping", "{minutes}")
-    slide_to_year(tab, year)
+    slide(tab, minutes: minutes, year: year)
     tab.click(css("h1"))
     tab.click(place)
     expect_in_view(tab, "#picture, #viewer button", 3)
@@ -142,9 +139,7 @@ test "in any window, the names and numbers are whole on the map, and none overla
   set_time_limit(300s)
   tab = open_following(handful, Point { x: 6, y: -3 })
   for (minutes, rain, year) in [(3, 4, 0), (3, 0, 12), (3, 4, 60), (55, 8, 60)] {
-    tab.type("Sweeping", "{minutes}")
-    tab.type("Rains", "{rain}")
-    slide_to_year(tab, year)
+    slide(tab, minutes: minutes, rain: rain, year: year)
     for (width, height) in windows {
       tab.resize(width, height)
       map = tab.bounding_box(css("#map"))

@@ -1,4 +1,5 @@
 import test_tabs { open_tab }
+import ./helpers/controls { slide }
 import ./helpers/drawings { drawn }
 
 with test_tabs
@@ -8,10 +9,10 @@ test "the brushes smear the colors over the same spots, and sliding back undoes 
   laid = drawn(tab, "#laid")
   expect laid.size == 12_800
 
-  tab.type("Sweeping", "20")
+  slide(tab, minutes: 20)
   swept = drawn(tab, "#swept")
   expect swept != laid and swept.map(dot => dot.at) == laid.map(dot => dot.at)
 
-  tab.type("Sweeping", "0")
+  slide(tab, minutes: 0)
   expect drawn(tab, "#swept") == laid
 }

@@ -1,6 +1,6 @@
 import random
 import test_tabs { BrowserTab, css, open_tab, wait }
-import ./helpers/controls { handful, key_toward, open_following, pinch, slide_to_year, touch }
+import ./helpers/controls { handful, key_toward, open_following, pinch, slide, touch }
 import ./helpers/drawings { Dot, bright, drawn, in_order, rims, ring, roundel }
 import ./helpers/grains { petal }
 import ./helpers/readouts { counts, ringed, says, tallies, titles, told }
@@ -23,7 +23,7 @@ test "a touched grain is ringed at its home, where it was swept, and along its w
   expect ring(tab, "button[aria-label='Footbridge']") == home and tab.count(css("#map .ring")) == 1
 
   for year in 1..24 {
-    slide_to_year(tab, year)
+    slide(tab, year: year)
     if not told(tab).contains("is waiting") { break }
   }
 
@@ -35,7 +35,7 @@ test "in any rains, a traveler's ring is round its dot on the river" {
   tab = open_tab("/")
   tab.click("Travelers")
   for rain in 0..=8 {
-    tab.type("Rains", "{rain}")
+    slide(tab, rain: rain)
     tab.click("Follow a grain")
     home = ring(tab, "#viewer")
     color =
@@ -58,11 +58,11 @@ test "a touch on bare slate follows nothing, but the laid mandala always has a g
 
 test "the same grain is followed through any sweep, until it's let go" {
   tab = open_tab("/")
-  slide_to_year(tab, 60)
+  slide(tab, year: 60)
   tab.click("Follow a grain")
   home = ring(tab, "#laid")
-  for minutes in ["0", "30", "60"] {
-    tab.type("Sweeping", minutes)
+  for minutes in [0, 30, 60] {
+    slide(tab, minutes: minutes)
     [stop] = ringed(tab) else panic("it should be at one stop")
     expect ring(tab, "#laid") == home and roundel(tab, stop).any(dot => dot.at == home)
     expect told(tab).contains(stop)
@@ -74,18 +74,17 @@ test "the same grain is followed through any sweep, until it's let go" {
 
 test "a followed grain's story keeps to the year in which it really settles" {
   tab = open_tab("/")
-  tab.type("Rains", each("0", "8"))
-  slide_to_year(tab, 60)
+  slide(tab, rain: each(0, 8), year: 60)
   tab.click("Gorge Pool")
   tab.click("Follow a grain")
   story = told(tab)
   [year] =
     story.words().list().filter_map(word => word.to_int()) else panic("it should give a year")
 
-  tab.type("Years", "{year * 52 - 13}")
+  slide(tab, week: year * 52 - 13)
   expect ringed(tab) == ["Travelers"]
   expect told(tab).contains("It will reach the Gorge Pool {year} years after")
-  slide_to_year(tab, year + 1)
+  slide(tab, year: year + 1)
   expect ringed(tab) == ["Gorge Pool"]
 }
 
@@ -96,7 +95,7 @@ test "the button picks a grain from the large picture, or from anywhere if that'
   expect told(tab).contains("reached the Little Sandbar")
 
   tab.click("Let it go")
-  slide_to_year(tab, 0)
+  slide(tab, year: 0)
   tab.click("Follow a grain")
   expect ringed(tab) == ["Pouring Steps"]
 }
@@ -119,7 +118,7 @@ test "an arrow keeps the grain where there's none to go to, and leaves shortcuts
   tab.press("ctrl+right")
   expect ring(tab, "#laid") == start
 
-  slide_to_year(tab, 0)
+  slide(tab, year: 0)
   tab.press_in(css("#picture"), "left")
   expect ring(tab, "#laid") == start
 }
@@ -128,7 +127,7 @@ test "a grain that can be touched can be reached with the arrow keys too" {
   set_time_limit(300s)
   (disc, minutes) = each(("#laid", 3), ("#picture", 3), ("#picture", 20), ("#picture", 60))
   tab = open_tab("/")
-  tab.type("Sweeping", "{minutes}")
+  slide(tab, minutes: minutes)
   dots = drawn(tab, disc)
   tab.press_in(css(disc), "up")
 
@@ -151,14 +150,14 @@ test "each place says how many of the group it has, whatever the sliders do" {
   set_time_limit(120s)
   tab = open_following(pinch, petal)
   expect tallies(tab) == [0, 37, 39, 0, 0, 0, 0, 0, 0, 24]
-  slide_to_year(tab, 0)
+  slide(tab, year: 0)
   expect tallies(tab) == [100, 0, 0, 0, 0, 0, 0, 0, 0, 0]
-  slide_to_year(tab, 60)
+  slide(tab, year: 60)
   expect tallies(tab) == [0, 48, 52, 0, 0, 0, 0, 0, 0, 0]
-  tab.type("Sweeping", "55")
+  slide(tab, minutes: 55)
   expect tallies(tab) == [8, 11, 15, 14, 7, 6, 6, 14, 19, 0]
   tab.click(handful)
-  tab.type("Rains", "8")
+  slide(tab, rain: 8)
   expect tallies(tab) == [29, 48, 30, 47, 39, 21, 29, 30, 127, 0]
 
   for at, title in titles(tab) {
@@ -171,7 +170,7 @@ test "a pinch that's touched at a stop comes from the whole mandala, and a stack
   set_time_limit(120s)
   tab = open_tab("/")
   tab.resize(1380, 860)
-  tab.type("Sweeping", "55")
+  slide(tab, minutes: 55)
   totals = counts(tab)
   tab.click(pinch)
   tab.click("Rice Terrace")
@@ -272,11 +271,7 @@ test "each picture keeps all its sand, and the members that it counts stand out 
   (minutes, rain, year) = each((3, 4, 24), (20, 0, 9), (55, 8, 60))
   (tab, plain) = (open_tab("/"), open_tab("/"))
   tab.click(handful)
-  for one in [tab, plain] {
-    one.type("Sweeping", "{minutes}")
-    one.type("Rains", "{rain}")
-    slide_to_year(one, year)
-  }
+  for one in [tab, plain] { slide(one, minutes: minutes, rain: rain, year: year) }
 
   followed = Set.of(bright(tab, "#laid"))
   about_all = css(".count, .share, .caption")
@@ -306,7 +301,7 @@ test "each picture keeps all its sand, and the members that it counts stand out 
 test "members that are passing under a stop count as travelers, and aren't drawn over it" {
   set_time_limit(120s)
   tab = open_following(handful, Point { x: -605, y: -308 })
-  slide_to_year(tab, 15)
+  slide(tab, year: 15)
   expect tallies(tab) == [0, 0, 0, 0, 0, 0, 0, 0, 0, 400]
   for title in tab.texts(css(".station:not(.travelers) .name")) {
     expect bright(tab, "button[aria-label='{title}']").is_empty()
@@ -325,7 +320,7 @@ test "the swept board lights the group where the brushes left it, and its note s
   original = mandala.lay()
   strokes = sweep.plan(original)
   for minutes in [0, 12, 55] {
-    tab.type("Sweeping", "{minutes}")
+    slide(tab, minutes: minutes)
     var expected = List<Dot>()
     for at, swept in sweep.swept(original, strokes[..minutes]) {
       if homes.has(swept.home) {
@@ -344,9 +339,9 @@ test "sliding back in time finds the group where it was" {
   tab = open_following(pinch, petal)
   before = (drawn(tab, "#members-afloat"), bright(tab, "#picture"), tab.screen())
   expect before.0.size == 24
-  slide_to_year(tab, 60)
+  slide(tab, year: 60)
   expect drawn(tab, "#members-afloat").is_empty()
-  slide_to_year(tab, 24)
+  slide(tab, year: 24)
   expect (drawn(tab, "#members-afloat"), bright(tab, "#picture"), tab.screen()) == before
 }
 

@@ -1,7 +1,7 @@
 // A change of words or numbers moves no drawing or button up or down, and the page still fits.
 import test_tabs { BoundingBox, BrowserTab, css, wait }
 import ./geometry { Point }
-import ./helpers/controls { handful, pinch, slide_to_year, steer_to }
+import ./helpers/controls { handful, pinch, slide, steer_to }
 import ./helpers/drawings { ring }
 import ./helpers/layout { Pointer, expect_whole_on_screen, open_with, windows }
 import ./helpers/readouts { says, told }
@@ -69,7 +69,7 @@ test "nothing moves when a pinch's story loses a sentence, or gets it back" {
   scroll_to_foot(tab)
   before = levels(tab)
   for minutes in [0, 1] {
-    tab.type("Sweeping", "{minutes}")
+    slide(tab, minutes: minutes)
     expect told(tab).contains("Unswept") == (minutes > 0)
     expect_to_stay_put(tab, before)
   }
@@ -116,7 +116,7 @@ test "in any window, no grain's story moves anything, and nor does letting it go
   before = layouts(tab)
   steer_to(tab, middle_grain)
   for (year, words) in [(0, "is waiting"), (15, "has left"), (60, "there it stays")] {
-    slide_to_year(tab, year)
+    slide(tab, year: year)
     expect told(tab).contains(words)
     expect_the_same_layouts(tab, before)
   }
@@ -132,13 +132,13 @@ test "in any window, no group's story moves anything, from the shortest to the l
   steer_to(tab, Point { x: 727, y: -311 })
   tab.click(pinch)
   before = layouts(tab)
-  tab.type("Sweeping", "0")
+  slide(tab, minutes: 0)
   expect told(tab) == "All 100 grains of this pinch end up at the Footbridge."
   expect_the_same_layouts(tab, before)
 
   steer_to(tab, middle_grain)
   tab.click(handful)
-  tab.type("Sweeping", "55")
+  slide(tab, minutes: 55)
   expect told(tab).contains("This handful of 400 ends up at all nine stops.")
   expect told(tab).contains("Unswept, it would have ended up at all nine stops.")
   expect_the_same_layouts(tab, before)
@@ -175,7 +175,7 @@ test "on a phone, a group's stack moves no button, and they're clear of the slid
   set_time_limit(300s)
   (width, height) = each((390, 800), (375, 667), (360, 740))
   tab = open_with(:finger, width, height)
-  slide_to_year(tab, 60)
+  slide(tab, year: 60)
   tab.click(each(pinch, handful))
   tab.tap("Sea")
   before = levels(tab)
@@ -212,10 +212,9 @@ test "in any window, no group, caption, suggestion or setting moves anything" {
   tab = open_with(each(Pointer.all), 1280, 800)
   before = layouts(tab)
   tab.click(handful)
-  tab.type("Rains", "7")
+  slide(tab, rain: 7)
   for (place, minutes, year, caption) in sights {
-    tab.type("Sweeping", "{minutes}")
-    slide_to_year(tab, year)
+    slide(tab, minutes: minutes, year: year)
     tab.click(place)
     expect says(tab, caption)
     expect_the_same_layouts(tab, before)
@@ -227,7 +226,7 @@ test "in any window, no turn of a stack moves anything" {
   tab = open_with(each(Pointer.all), 1280, 800)
   before = layouts(tab)
   tab.click(handful)
-  slide_to_year(tab, 60)
+  slide(tab, year: 60)
   through_a_stack(tab, 9, () => expect_the_same_layouts(tab, before))
 }
 
@@ -241,8 +240,7 @@ test "however far a page is scrolled, a change of words leaves it there" {
   for _ in 0..12 {
     before = levels(tab)
     for (minutes, year) in [(0, 0), (3, 24)] {
-      tab.type("Sweeping", "{minutes}")
-      slide_to_year(tab, year)
+      slide(tab, minutes: minutes, year: year)
       expect_to_stay_put(tab, before)
       tab.fire_event(css(".controls > button"), "click")
       expect_to_stay_put(tab, before)

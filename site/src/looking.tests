@@ -1,5 +1,5 @@
 import test_tabs { BrowserTab, css, open_tab, wait }
-import ./helpers/controls { open_following, pinch, slide_to_year }
+import ./helpers/controls { open_following, pinch, slide }
 import ./helpers/drawings { drawn, in_order, roundel }
 import ./helpers/grains { petal }
 import ./helpers/readouts { counts, heading, is_closing, number, says, settings, share }
@@ -81,7 +81,7 @@ fn watch_turns(tab: BrowserTab) -> List<(Text, Int)> {
 
 test "at 5 years, the seven empty stops get no turn" {
   tab = open_tab("/")
-  slide_to_year(tab, 5)
+  slide(tab, year: 5)
   expect counts(tab) == [9657, 248, 0, 0, 0, 0, 0, 0, 0, 2895]
   expect watch_turns(tab)
     == [("Pouring Steps", 9657), ("+ Footbridge", 9905), ("All Together", 12_800)]
@@ -89,15 +89,14 @@ test "at 5 years, the seven empty stops get no turn" {
 
 test "just poured, the pictures are all together at once" {
   tab = open_tab("/")
-  slide_to_year(tab, 0)
+  slide(tab, year: 0)
   expect watch_turns(tab) == [("All Together", 12_800)]
   expect tab.is_visible("Take the pictures apart")
 }
 
 test "a stop with exactly 100 grains gets its turn" {
   tab = open_tab("/")
-  tab.type("Rains", "0")
-  slide_to_year(tab, 10)
+  slide(tab, rain: 0, year: 10)
   expect counts(tab)[2] == 100
   expect watch_turns(tab) == [
     ("Pouring Steps", 6663), ("+ Footbridge", 7319), ("+ Water Mill", 7419),
@@ -108,14 +107,14 @@ test "a stop with exactly 100 grains gets its turn" {
 test "when nothing is afloat, the sea's turn is the last" {
   set_time_limit(120s)
   tab = open_tab("/")
-  slide_to_year(tab, 60)
+  slide(tab, year: 60)
   seen = watch_turns(tab)
   expect seen.size == 9 and seen[7..] == [("+ Mangroves", 10_208), ("All Together", 12_800)]
 }
 
 test "a skipped stop's few grains are in the full stack, and it can still be visited" {
   tab = open_tab("/")
-  slide_to_year(tab, 3)
+  slide(tab, year: 3)
   expect counts(tab) == [11_926, 11, 0, 0, 0, 0, 0, 0, 0, 863]
   expect watch_turns(tab) == [("Pouring Steps", 11_926), ("All Together", 12_800)]
   expect drawn(tab, "#picture") == drawn(tab, "#laid")
@@ -127,8 +126,7 @@ test "a skipped stop's few grains are in the full stack, and it can still be vis
 test "so are the last few travelers" {
   set_time_limit(120s)
   tab = open_tab("/")
-  tab.type("Rains", "0")
-  slide_to_year(tab, 59)
+  slide(tab, rain: 0, year: 59)
   expect counts(tab)[9] == 30
   seen = watch_turns(tab)
   expect seen.size == 9 and seen[7].0 == "+ Mangroves"
@@ -138,7 +136,7 @@ test "so are the last few travelers" {
 test "an empty stop comes back when the stack is taken apart, and the next press decides afresh" {
   set_time_limit(120s)
   tab = open_tab("/")
-  slide_to_year(tab, 5)
+  slide(tab, year: 5)
   tab.click("Sea")
   tab.click("Lay all pictures together")
   wait(500ms)
@@ -149,7 +147,7 @@ test "an empty stop comes back when the stack is taken apart, and the next press
     wait(5s)
   }
 
-  slide_to_year(tab, 24)
+  slide(tab, year: 24)
   expect watch_turns(tab).map(turn => turn.0) == [
     "Pouring Steps", "+ Footbridge", "+ Water Mill", "+ Rice Terrace", "+ Gorge Pool",
     "+ Little Sandbar", "+ Ferry Landing", "+ Mangroves", "+ Sea", "All Together",
@@ -159,8 +157,7 @@ test "an empty stop comes back when the stack is taken apart, and the next press
 test "a group's numbers don't decide the turns" {
   set_time_limit(120s)
   tab = open_following(pinch, petal)
-  tab.type("Sweeping", "55")
-  slide_to_year(tab, 5)
+  slide(tab, minutes: 55, year: 5)
   tab.click("Lay all pictures together")
   for (title, so_far) in [("Pouring Steps", 76), ("+ Footbridge", 78), ("All Together", 100)] {
     expect heading(tab) == title and tab.texts(css("#viewer .tally")) == ["{so_far} of the pinch"]
@@ -170,9 +167,9 @@ test "a group's numbers don't decide the turns" {
 
 test "a slider that's moved after the press neither adds a turn nor takes one away" {
   tab = open_tab("/")
-  slide_to_year(tab, 5)
+  slide(tab, year: 5)
   tab.click("Lay all pictures together")
-  slide_to_year(tab, each(0, 24))
+  slide(tab, year: each(0, 24))
   for title in ["Pouring Steps", "+ Footbridge", "All Together"] {
     expect heading(tab) == title
     wait(450ms)
@@ -185,7 +182,7 @@ test "if Play is pressed during the turns, they still go by the totals where the
   set_time_limit(120s)
   tab = open_tab("/")
   tab.set_frame_rate(10)
-  slide_to_year(tab, 3)
+  slide(tab, year: 3)
   tab.click("Play")
   wait(1800ms)
   tab.click("Lay all pictures together")
@@ -200,7 +197,7 @@ test "if Play is pressed during the turns, they still go by the totals where the
 
 // Presses Play at a notch of Years, and lets it run.
 fn play_from(tab: BrowserTab, week: Int, time: Duration) {
-  tab.type("Years", "{week}")
+  slide(tab, week: week)
   tab.click("Play")
   wait(time)
 }
@@ -235,7 +232,7 @@ test "a stop that reaches 100 grains only at that notch gets its turn" {
 test "the last travelers don't land before their turn, or when the pictures are taken apart" {
   set_time_limit(120s)
   tab = open_tab("/")
-  tab.type("Rains", "0")
+  slide(tab, rain: 0)
   play_from(tab, 56 * 52, 100ms)
   seen = watch_turns(tab)
   expect seen.size == 10 and seen[8..] == [("+ Sea", 12_470), ("All Together", 12_800)]
@@ -264,8 +261,7 @@ test "whatever was running before the press, each turn adds 100 grains or more" 
   tab = open_tab("/")
   tab.set_frame_rate(10)
   if running is :brushes | :both { tab.click("Keep sweeping") }
-  tab.type("Rains", "{rain}")
-  tab.type("Years", "{notch * 13}")
+  slide(tab, rain: rain, week: notch * 13)
   if running is :years | :both { tab.click(css(".play")) }
   wait(delay)
 
@@ -289,7 +285,7 @@ test "when the years are over, the full stack's suggestion replays them and keep
   set_time_limit(120s)
   tab = open_tab("/")
   tab.set_frame_rate(4)
-  slide_to_year(tab, 60)
+  slide(tab, year: 60)
   _ = watch_turns(tab)
   expect heading(tab) == "All Together" and tab.is_visible("Replay")
 

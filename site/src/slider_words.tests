@@ -1,6 +1,6 @@
 // Each slider's name and setting are whole and apart, and no setting moves a track.
 import test_tabs { BoundingBox, BrowserTab, css, wait }
-import ./helpers/controls { slide_to_year }
+import ./helpers/controls { slide }
 import ./helpers/layout { Pointer, expect_in_view, expect_whole_on_screen, open_with, windows }
 import ./helpers/readouts { settings }
 
@@ -26,16 +26,14 @@ fn expect_whole_and_apart(tab: BrowserTab, lines: Int = 1) {
 }
 
 fn choose_long_settings(tab: BrowserTab) {
-  tab.type("Sweeping", "44")
-  tab.type("Rains", "7")
-  tab.type("Years", "13")
+  slide(tab, minutes: 44, rain: 7, week: 13)
   expect settings(tab) == ["Longer, 44 min", "Torrential", "Under a year"]
 }
 
 test "on a phone that's on its side, a patient sweep is clear of its name, and the Sea is in view" {
   set_time_limit(120s)
   tab = open_with(:finger, 844, 390)
-  tab.type("Sweeping", "55")
+  slide(tab, minutes: 55)
   expect settings(tab)[0] == "Patient, 55 min"
   expect_whole_and_apart(tab)
   tab.tap("Sea")
@@ -94,14 +92,12 @@ fn tracks_at(tab: BrowserTab, sizes: [(Int, Int)], lines: Int) -> List<List<Boun
 // Goes from short settings to the longest. test/wide_font.py calls this too.
 fn expect_room_for_the_words(pointer: Pointer, sizes: [(Int, Int)], lines: Int = 1) {
   tab = open_with(pointer, 1280, 800)
-  tab.type("Sweeping", "0")
-  tab.type("Rains", "0")
-  slide_to_year(tab, 60)
+  slide(tab, minutes: 0, rain: 0, year: 60)
   expect settings(tab) == ["Not at all", "Mist", "60 years"] and tab.is_visible("Replay")
   before = tracks_at(tab, sizes, lines)
 
   choose_long_settings(tab)
-  tab.type("Sweeping", "55")
+  slide(tab, minutes: 55)
   expect tracks_at(tab, sizes, lines) == before
 }
 
@@ -119,9 +115,8 @@ test "where there's least room, every setting fits, and none moves a track" {
   before = tracks(tab)
   var seen = Set<Text>()
   for step in 0..=61 {
-    tab.type("Sweeping", "{step % 61}")
-    tab.type("Rains", "{step % 9}")
-    if step <= 60 { slide_to_year(tab, step) } else { tab.type("Years", "13") }
+    slide(tab, minutes: step % 61, rain: step % 9)
+    if step <= 60 { slide(tab, year: step) } else { slide(tab, week: 13) }
     for setting in settings(tab) { _ = seen.add(setting) }
     expect_whole_and_apart(tab)
     expect tracks(tab) == before

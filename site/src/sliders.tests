@@ -1,5 +1,5 @@
 import test_tabs { css, open_tab, wait }
-import ./helpers/controls { slide_to_year }
+import ./helpers/controls { slide }
 import ./helpers/drawings { drawn }
 import ./helpers/readouts { counts, number, settings }
 
@@ -16,7 +16,7 @@ test "two years pass each second until it's paused, just as the slider would sho
   expect tab.is_visible("28 years")
 
   (played, notch) = (drawn(tab, "#afloat"), tab.value("Years"))
-  slide_to_year(tab, 60)
+  slide(tab, year: 60)
   tab.type("Years", notch)
   expect drawn(tab, "#afloat") == played
 }
@@ -24,7 +24,7 @@ test "two years pass each second until it's paused, just as the slider would sho
 test "playing stops at the end, and replays from the pouring" {
   tab = open_tab("/")
   tab.set_frame_rate(4)
-  slide_to_year(tab, 59)
+  slide(tab, year: 59)
   tab.click("Play")
   wait(2s)
   expect tab.is_visible("60 years")
@@ -41,12 +41,11 @@ test "a hand on a slider stops the page from moving that one, and only that one"
   wait(1s)
   expect tab.value("Sweeping") == "13"
 
-  tab.type("Sweeping", "2")
-  tab.type("Rains", "0")
+  slide(tab, minutes: 2, rain: 0)
   wait(1s)
   expect tab.value("Sweeping") == "2" and number(tab.value("Years")) > 27 * 52
 
-  slide_to_year(tab, 10)
+  slide(tab, year: 10)
   wait(1s)
   expect tab.is_visible("10 years") and tab.is_visible("Play")
 }
@@ -68,7 +67,7 @@ test "the years wait while the tab is hidden" {
 test "the rains are named from Mist to Monsoon" {
   tab = open_tab("/")
   names = List.filled_by(9, rain => {
-    tab.type("Rains", "{rain}")
+    slide(tab, rain: rain)
     settings(tab)[1]
   })
 
@@ -79,9 +78,7 @@ test "the rains are named from Mist to Monsoon" {
 
 test "a screen reader gets each slider's setting in words, and the large picture's name" {
   tab = open_tab("/")
-  tab.type("Sweeping", "0")
-  tab.type("Rains", "3")
-  tab.type("Years", "39")
+  slide(tab, minutes: 0, rain: 3, week: 39)
   for (slider, setting) in [
     ("Sweeping", "Not at all"), ("Rains", "Showery"), ("Years", "Under a year"),
   ] {

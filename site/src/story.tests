@@ -1,6 +1,6 @@
 import test_tabs
 import ./geometry { Point }
-import ./helpers/controls { handful, open_following, pinch, slide_to_year, steer_to }
+import ./helpers/controls { handful, open_following, pinch, slide, steer_to }
 import ./helpers/grains { petal }
 import ./helpers/readouts { tallies, told }
 
@@ -8,12 +8,12 @@ test "a group's story tells of the end, so it's the same in every year" with tes
   set_time_limit(120s)
   tab = open_following(pinch, petal)
   for year in [0, 24, 60] {
-    slide_to_year(tab, year)
+    slide(tab, year: year)
     expect told(tab)
       == "This pinch of 100 ends up at 2 stops. The Water Mill gets the most, with 52 grains. Unswept, it would have ended up at 2 stops."
   }
 
-  tab.type("Sweeping", "55")
+  slide(tab, minutes: 55)
   expect told(tab)
     == "This pinch of 100 ends up at all nine stops. The Sea gets the most, with 19 grains. Unswept, it would have ended up at 2 stops."
   tab.click("One grain")
@@ -22,7 +22,7 @@ test "a group's story tells of the end, so it's the same in every year" with tes
 
 test "the brushes aren't said to spread a group that they gathered" with test_tabs {
   tab = open_following(pinch, Point { x: 6, y: -3 })
-  slide_to_year(tab, 60)
+  slide(tab, year: 60)
   expect tallies(tab) == [0, 0, 0, 0, 0, 0, 11, 67, 22, 0]
   expect told(tab)
     == "This pinch of 100 ends up at 3 stops. The Mangroves get the most, with 67 grains. Unswept, it would have ended up at all nine stops."
@@ -32,8 +32,7 @@ test "a handful on the rim is a full one, and with no sweeping there's no compar
     with test_tabs {
   set_time_limit(120s)
   tab = open_following(handful, Point { x: -7, y: -991 })
-  tab.type("Sweeping", "0")
-  slide_to_year(tab, 60)
+  slide(tab, minutes: 0, year: 60)
   expect tallies(tab) == [186, 0, 0, 0, 0, 0, 0, 0, 214, 0]
   expect told(tab)
     == "This handful of 400 ends up at 2 stops. The Sea gets the most, with 214 grains."
@@ -46,11 +45,11 @@ test "no stop is said to get the most if it gets them all, or ties" with test_ta
     == "All 100 grains of this pinch end up at the Footbridge. Unswept, it would have ended up at 1 stop."
 
   steer_to(tab, Point { x: 727, y: -311 })
-  slide_to_year(tab, 60)
+  slide(tab, year: 60)
   expect tallies(tab) == [0, 50, 50, 0, 0, 0, 0, 0, 0, 0]
   expect told(tab)
     == "This pinch of 100 ends up at 2 stops. The Footbridge gets 50 grains, as many as any. Unswept, it would have ended up at 1 stop."
-  tab.type("Sweeping", "0")
+  slide(tab, minutes: 0)
   expect tallies(tab)[1] == 100
 }
 
@@ -58,13 +57,13 @@ test "in any rains, the story's stops are those that the map ends with, swept or
     with test_tabs {
   set_time_limit(120s)
   tab = open_following(handful, Point { x: 647, y: -481 })
-  slide_to_year(tab, 60)
+  slide(tab, year: 60)
   var comparisons = Set<Text>()
   for rain in 0..=river.heaviest_rain {
-    tab.type("Rains", "{rain}")
-    tab.type("Sweeping", "0")
+    slide(tab, rain: rain)
+    slide(tab, minutes: 0)
     unswept = words.stops(tallies(tab).count(tally => tally > 0))
-    tab.type("Sweeping", "1")
+    slide(tab, minutes: 1)
     swept = words.stops(tallies(tab).count(tally => tally > 0))
     opening = if swept == "1 stop" {
       "All 400 grains"
@@ -87,9 +86,9 @@ const early_grain = Point { x: 194, y: -700 }
 test "a grain that never leaves the steps has the same story from the start" with test_tabs {
   set_time_limit(120s)
   tab = open_following("One grain", early_grain)
-  tab.type("Sweeping", "0")
+  slide(tab, minutes: 0)
   for year in [24, 0] {
-    slide_to_year(tab, year)
+    slide(tab, year: year)
     expect told(tab) == "This jade grain has lodged in the Pouring Steps for good."
   }
 }
@@ -97,7 +96,7 @@ test "a grain that never leaves the steps has the same story from the start" wit
 test "the Pouring Steps can get the most of a group" with test_tabs {
   set_time_limit(120s)
   tab = open_following(pinch, early_grain)
-  slide_to_year(tab, 60)
+  slide(tab, year: 60)
   expect tallies(tab) == [93, 7, 0, 0, 0, 0, 0, 0, 0, 0]
   expect told(tab)
     == "This pinch of 100 ends up at 2 stops. The Pouring Steps get the most, with 93 grains. Unswept, it would have ended up at 1 stop."

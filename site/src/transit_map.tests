@@ -1,5 +1,5 @@
 import test_tabs { BrowserTab, css, open_tab }
-import ./helpers/controls { handful, open_following, slide_to_year }
+import ./helpers/controls { handful, open_following, slide }
 import ./helpers/drawings { drawn, in_order, painted, roundel }
 import ./helpers/readouts { counts, number, settings, titles }
 import ./pattern { Color }
@@ -8,19 +8,18 @@ with test_tabs
 
 test "the sand starts at the steps, and the rains decide where it ends" {
   tab = open_tab("/")
-  slide_to_year(tab, 0)
+  slide(tab, year: 0)
   expect counts(tab) == [12_800, 0, 0, 0, 0, 0, 0, 0, 0, 0]
-  slide_to_year(tab, 60)
+  slide(tab, year: 60)
   expect counts(tab) == [1144, 1672, 1232, 1584, 1320, 880, 1144, 1232, 2592, 0]
-  tab.type("Rains", "8")
+  slide(tab, rain: 8)
   expect counts(tab) == [988, 1444, 1064, 1368, 1140, 760, 988, 1064, 3984, 0]
   expect settings(tab) == ["Brief, 3 min", "Monsoon", "60 years"]
 }
 
 test "the roundels hold what their counts say, and add up to the original" {
   tab = open_tab("/")
-  tab.type("Sweeping", each("2", "60"))
-  slide_to_year(tab, 7)
+  slide(tab, minutes: each(2, 60), year: 7)
   all = titles(tab).map(title => roundel(tab, title))
   expect all.map(picture => picture.size) == counts(tab)
   expect in_order(all.flat_map(picture => picture)) == drawn(tab, "#laid")
@@ -71,15 +70,14 @@ fn prominence(tab: BrowserTab, sheet: Str = "#afloat") -> Map<Color, F64> {
 test "a crowded river doesn't turn white" {
   set_time_limit(120s)
   tab = open_tab("/")
-  tab.type("Rains", "0")
-  slide_to_year(tab, 10)
+  slide(tab, rain: 0, year: 10)
   expect prominence(tab).get(:chalk) is some(chalk) and chalk < 1.2
 }
 
 test "nor does a handful from the rim that sets out together" {
   set_time_limit(120s)
   tab = open_following(handful, Point { x: 896, y: -252 })
-  slide_to_year(tab, 5)
+  slide(tab, year: 5)
   expect drawn(tab, "#members-afloat").size > 200
   expect prominence(tab, sheet: "#members-afloat").get(:chalk) is some(chalk) and chalk < 1.2
 }
@@ -87,12 +85,12 @@ test "nor does a handful from the rim that sets out together" {
 test "in any rains, each color shows on the river about as much as it's there" {
   set_time_limit(300s)
   tab = open_tab("/")
-  tab.type("Sweeping", each("3", "60"))
+  slide(tab, minutes: each(3, 60))
   var shares = Map<Color, List<F64>>()
   for rain in 0..=river.heaviest_rain {
-    tab.type("Rains", "{rain}")
+    slide(tab, rain: rain)
     for year in [4, 8, 14] {
-      slide_to_year(tab, year)
+      slide(tab, year: year)
       afloat = roundel(tab, "Travelers")
       for color, share in prominence(tab) {
         // The fewer grains a color has, the more it's down to chance how many lie on top.
@@ -132,7 +130,7 @@ test "in any rains, the travelers spread out to the banks that are drawn, and st
   set_time_limit(300s)
   tab = open_tab("/")
   for rain in 0..=river.heaviest_rain {
-    tab.type("Rains", "{rain}")
+    slide(tab, rain: rain)
     line = midstream(tab)
     furthest = drawn(tab, "#afloat").map(dot => distance_from(line, dot.at)).max()
       else panic("nothing is afloat")
@@ -156,7 +154,7 @@ test "the travelers and the ring are drawn on sheets that line up with the river
 test "after two years no traveler has got as far as the footbridge" {
   set_time_limit(120s)
   tab = open_tab("/")
-  slide_to_year(tab, 2)
+  slide(tab, year: 2)
   afloat = drawn(tab, "#afloat")
   expect afloat.any(dot => dot.at.x > 700)
   expect afloat.all(dot => 360 < dot.at.x < 1340 and 230 < dot.at.y < 570)
@@ -165,17 +163,14 @@ test "after two years no traveler has got as far as the footbridge" {
 test "sliding back in time finds every grain where it was" {
   set_time_limit(120s)
   tab = open_tab("/")
-  slide_to_year(tab, 12)
+  slide(tab, year: 12)
   before = (drawn(tab, "#afloat"), roundel(tab, "Water Mill"), counts(tab))
 
-  slide_to_year(tab, 40)
+  slide(tab, year: 40)
   expect drawn(tab, "#afloat") != before.0
-  for (slider, away, back) in [("Rains", "8", "4"), ("Sweeping", "50", "3")] {
-    tab.type(slider, away)
-    tab.type(slider, back)
-  }
-
-  slide_to_year(tab, 12)
+  for rain in [8, 4] { slide(tab, rain: rain) }
+  for minutes in [50, 3] { slide(tab, minutes: minutes) }
+  slide(tab, year: 12)
   expect (drawn(tab, "#afloat"), roundel(tab, "Water Mill"), counts(tab)) == before
 }
 

@@ -1,6 +1,6 @@
 import test_tabs { BrowserTab, css, open_tab, wait }
 import ./geometry { Point, origin }
-import ./helpers/controls { slide_to_year }
+import ./helpers/controls { slide }
 import ./helpers/drawings { Dot, drawn, in_order, roundel }
 import ./helpers/readouts { counts, heading, says, share, titles }
 
@@ -27,7 +27,7 @@ fn wash(tab: BrowserTab) -> List<List<Dot>> {
 test "the wash is made from a place's own grains, and from no others" {
   set_time_limit(120s)
   tab = open_tab("/")
-  tab.type("Sweeping", each("3", "60"))
+  slide(tab, minutes: each(3, 60))
   for title in titles(tab) {
     tab.click(title)
     (own, layers) = (roundel(tab, title), wash(tab))
@@ -40,14 +40,13 @@ test "the wash is made from a place's own grains, and from no others" {
 
 test "a stop that has no grains has nothing in its wash" {
   tab = open_tab("/")
-  tab.type("Sweeping", "60")
-  slide_to_year(tab, 0)
+  slide(tab, minutes: 60, year: 0)
   expect wash(tab).all(layer => layer.is_empty())
 }
 
 test "a stack's wash is made from the pictures laid so far, and the full stack has none" {
   tab = open_tab("/")
-  tab.type("Sweeping", "60")
+  slide(tab, minutes: 60)
   tab.click("Lay all pictures together")
   wait(500ms)
   so_far = in_order(roundel(tab, "Pouring Steps") + roundel(tab, "Footbridge"))
@@ -60,14 +59,14 @@ test "a stack's wash is made from the pictures laid so far, and the full stack h
 
 test "sweeping turns the footbridge's wedge into ribbons, and then into the whole" {
   tab = open_tab("/")
-  slide_to_year(tab, 60)
+  slide(tab, year: 60)
   expect says(tab, "Only a torn wedge.")
   expect not drawn(tab, "#picture").any(dot => dot.at.x < -300 and dot.at.y > 0)
 
-  tab.type("Sweeping", "22")
+  slide(tab, minutes: 22)
   expect says(tab, "ribbons")
 
-  tab.type("Sweeping", "60")
+  slide(tab, minutes: 60)
   expect says(tab, "The whole mandala, faintly.")
   picture = drawn(tab, "#picture")
   expect picture.size == 1672
@@ -78,18 +77,14 @@ test "sweeping turns the footbridge's wedge into ribbons, and then into the whol
 
 test "a patch that's thin by chance doesn't turn the whole into ribbons" {
   tab = open_tab("/")
-  tab.type("Sweeping", "55")
-  tab.type("Rains", "8")
-  slide_to_year(tab, 24)
+  slide(tab, minutes: 55, rain: 8, year: 24)
   tab.click("Little Sandbar")
   expect says(tab, "The whole mandala, faintly.")
 }
 
 test "a picture with a bite out of its rim isn't called whole" {
   tab = open_tab("/")
-  tab.type("Sweeping", "34")
-  tab.type("Rains", "7")
-  slide_to_year(tab, 60)
+  slide(tab, minutes: 34, rain: 7, year: 60)
   tab.click("Ferry Landing")
   expect drawn(tab, "#picture").all(dot => dot.at.distance_to(Point { x: -200, y: -960 }) > 290.0)
   expect says(tab, "there are still gaps")
@@ -97,23 +92,22 @@ test "a picture with a bite out of its rim isn't called whole" {
 
 test "one whole stop isn't taken to mean that every scoop is mixed" {
   tab = open_tab("/")
-  tab.type("Sweeping", "28")
-  slide_to_year(tab, 60)
+  slide(tab, minutes: 28, year: 60)
   expect says(tab, "there are still gaps")
   tab.click("Ferry Landing")
   expect says(tab, "The whole mandala") and not says(tab, "any one scoop")
 
-  tab.type("Sweeping", "45")
+  slide(tab, minutes: 45)
   expect says(tab, "any one scoop")
 }
 
 test "the footbridge's caption makes up its mind just once as the years pass" {
   set_time_limit(300s)
   tab = open_tab("/")
-  tab.type("Sweeping", each("11", "27"))
+  slide(tab, minutes: each(11, 27))
   var said = List<Text>()
   for year in 0..=60 {
-    slide_to_year(tab, year)
+    slide(tab, year: year)
     caption = tab.texts(css(".caption"))[0]
     if said.last() != caption { said.push(caption) }
   }
@@ -124,8 +118,8 @@ test "the footbridge's caption makes up its mind just once as the years pass" {
 
 test "the swept circle lights the scoop that the picture's grains came from" {
   tab = open_tab("/")
-  slide_to_year(tab, 60)
-  tab.type("Sweeping", "60")
+  slide(tab, year: 60)
+  slide(tab, minutes: 60)
 
   // In steady rains, the footbridge gets the sand from 1,144 to 2,816 in the pour.
   scoop = drawn(tab, "#scoop")
@@ -136,16 +130,16 @@ test "the swept circle lights the scoop that the picture's grains came from" {
 
 test "the captions fit the very start and the very end" {
   tab = open_tab("/")
-  slide_to_year(tab, 0)
+  slide(tab, year: 0)
   expect says(tab, "No sand has settled here yet.") and drawn(tab, "#picture").is_empty()
-  slide_to_year(tab, 3)
+  slide(tab, year: 3)
   expect says(tab, "Grains are still arriving")
   tab.click("Pouring Steps")
   expect says(tab, "The sand lies where it was poured.")
   tab.click("Travelers")
   expect says(tab, "These grains are between stops.")
 
-  slide_to_year(tab, 60)
+  slide(tab, year: 60)
   expect says(tab, "Nothing is afloat")
   tab.click("Pouring Steps")
   expect says(tab, "Only a torn wedge.")
@@ -166,7 +160,7 @@ test "the suggestions lead from the wedge to the whole at the smallest stop, and
 test "where there's nothing to see, the suggestions lead on to something" {
   tab = open_tab("/")
   tab.set_frame_rate(4)
-  slide_to_year(tab, 0)
+  slide(tab, year: 0)
   tab.click("Travelers")
   tab.click("Visit the footbridge")
   tab.click("Let the years pass")

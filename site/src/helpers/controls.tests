@@ -3,7 +3,19 @@ import test_tabs { BrowserTab, css, open_tab }
 import ../geometry { Point }
 import ./drawings { ring }
 
-pub fn slide_to_year(tab: BrowserTab, year: Int) { tab.type("Years", "{year * 52}") }
+// Moves the sliders that are named, from left to right. Years takes either a year or a week.
+pub fn slide(
+  tab: BrowserTab,
+  minutes: Int? = none,
+  rain: Int? = none,
+  year: Int? = none,
+  week: Int? = none,
+) {
+  if minutes is some(setting) { tab.type("Sweeping", "{setting}") }
+  if rain is some(setting) { tab.type("Rains", "{setting}") }
+  if year is some(setting) { tab.type("Years", "{setting * 52}") }
+  if week is some(setting) { tab.type("Years", "{setting}") }
+}
 
 pub fn touch(tab: BrowserTab, disc: Str, point: Point) {
   scale = tab.bounding_box(css(disc)).width / 2100.0
