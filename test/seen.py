@@ -33,8 +33,7 @@ DRAWINGS = ["#laid svg", "#swept svg", "#scoop", "#afloat", "#picture svg"] + RO
 IMPORTS = [
     "import ./controls { handful, slide, steer_to }",
     "import ./drawings { ring }",
-    "import ./grains { petal }",
-    "import ../geometry { Point }",
+    "import ./grains { passing_grain, petal }",
 ]
 
 

@@ -7,8 +7,7 @@ sys.dont_write_bytecode = True
 from seen import DESKTOP, GROUND, ROUNDELS, Drawing, expect, failures, photograph
 from seen_group import RECEDING, drawings, each_dot, on_open_water
 
-# At 15 years this whole handful is afloat, and it's strung out under four stops.
-FOLLOW = ["steer_to(tab, Point { x: -605, y: -308 })", "tab.click(handful)"]
+FOLLOW = ["steer_to(tab, passing_grain)", "tab.click(handful)"]
 MILL, TERRACE, POOL = ROUNDELS[2:5]
 
 

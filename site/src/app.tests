@@ -1,6 +1,6 @@
 import test_tabs { css, open_tab, wait }
-import ./geometry { Point }
 import ./helpers/controls { handful, open_following, slide }
+import ./helpers/grains { middle_grain }
 import ./helpers/layout { Pointer, expect_in_view, open_with, windows }
 import ./helpers/readouts { counts, heading, tallies }
 
@@ -137,7 +137,7 @@ test "starting a group moves no drawing or button from under the visitor's finge
 
 test "in any window, the names and numbers are whole on the map, and none overlaps another" {
   set_time_limit(300s)
-  tab = open_following(handful, Point { x: 6, y: -3 })
+  tab = open_following(handful, middle_grain)
   for (minutes, rain, year) in [(3, 4, 0), (3, 0, 12), (3, 4, 60), (55, 8, 60)] {
     slide(tab, minutes: minutes, rain: rain, year: year)
     for (width, height) in windows {

@@ -2,7 +2,7 @@ import random
 import test_tabs { BrowserTab, css, open_tab, wait }
 import ./helpers/controls { handful, key_toward, open_following, pinch, slide, touch }
 import ./helpers/drawings { Dot, bright, drawn, in_order, rims, ring, roundel }
-import ./helpers/grains { petal }
+import ./helpers/grains { passing_grain, petal }
 import ./helpers/readouts { counts, ringed, says, tallies, titles, told }
 import ./sweep
 
@@ -300,7 +300,7 @@ test "each picture keeps all its sand, and the members that it counts stand out 
 // test/seen_passing.py looks at the pixels of this scene.
 test "members that are passing under a stop count as travelers, and aren't drawn over it" {
   set_time_limit(120s)
-  tab = open_following(handful, Point { x: -605, y: -308 })
+  tab = open_following(handful, passing_grain)
   slide(tab, year: 15)
   expect tallies(tab) == [0, 0, 0, 0, 0, 0, 0, 0, 0, 400]
   for title in tab.texts(css(".station:not(.travelers) .name")) {

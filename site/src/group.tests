@@ -1,4 +1,5 @@
 import ./geometry { Point }
+import ./helpers/grains { one_stop_grain }
 import ./river { heaviest_rain }
 import ./sweep
 
@@ -12,7 +13,7 @@ test "of grains that are equally near, the higher comes first, and then the one 
 }
 
 test "a tie for the last place in a pinch goes to the higher grain" {
-  followed = Grain { home: Point { x: 647, y: -481 }, color: :madder }
+  followed = Grain { home: one_stop_grain, color: :madder }
   homes = around(followed, mandala.lay(), 100).map(grain => grain.home)
   expect homes.has(Point { x: 561, y: -462 }) and not homes.has(Point { x: 628, y: -395 })
 }

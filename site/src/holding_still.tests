@@ -3,13 +3,13 @@ import test_tabs { BoundingBox, BrowserTab, css, wait }
 import ./geometry { Point }
 import ./helpers/controls { handful, pinch, slide, steer_to }
 import ./helpers/drawings { ring }
+import ./helpers/grains { even_split_grain, middle_grain }
 import ./helpers/layout { Pointer, expect_whole_on_screen, open_with, windows }
 import ./helpers/readouts { says, told }
 
 with test_tabs
 
 const jade_grain = Point { x: 339, y: -678 }
-const middle_grain = Point { x: 6, y: -3 }
 
 fn scroll_down(tab: BrowserTab, pixels: F64) {
   tab.scroll_by(css("[aria-label=Sliders]"), 0.0, pixels)
@@ -129,7 +129,7 @@ test "in any window, no grain's story moves anything, and nor does letting it go
 test "in any window, no group's story moves anything, from the shortest to the longest" {
   set_time_limit(300s)
   tab = open_full_stack(each(Pointer.all))
-  steer_to(tab, Point { x: 727, y: -311 })
+  steer_to(tab, even_split_grain)
   tab.click(pinch)
   before = layouts(tab)
   slide(tab, minutes: 0)

@@ -1,7 +1,7 @@
 import test_tabs
 import ./geometry { Point }
 import ./helpers/controls { handful, open_following, pinch, slide, steer_to }
-import ./helpers/grains { petal }
+import ./helpers/grains { even_split_grain, middle_grain, one_stop_grain, petal }
 import ./helpers/readouts { tallies, told }
 
 test "a group's story tells of the end, so it's the same in every year" with test_tabs {
@@ -21,7 +21,7 @@ test "a group's story tells of the end, so it's the same in every year" with tes
 }
 
 test "the brushes aren't said to spread a group that they gathered" with test_tabs {
-  tab = open_following(pinch, Point { x: 6, y: -3 })
+  tab = open_following(pinch, middle_grain)
   slide(tab, year: 60)
   expect tallies(tab) == [0, 0, 0, 0, 0, 0, 11, 67, 22, 0]
   expect told(tab)
@@ -40,11 +40,11 @@ test "a handful on the rim is a full one, and with no sweeping there's no compar
 
 test "no stop is said to get the most if it gets them all, or ties" with test_tabs {
   set_time_limit(120s)
-  tab = open_following(pinch, Point { x: 647, y: -481 })
+  tab = open_following(pinch, one_stop_grain)
   expect told(tab)
     == "All 100 grains of this pinch end up at the Footbridge. Unswept, it would have ended up at 1 stop."
 
-  steer_to(tab, Point { x: 727, y: -311 })
+  steer_to(tab, even_split_grain)
   slide(tab, year: 60)
   expect tallies(tab) == [0, 50, 50, 0, 0, 0, 0, 0, 0, 0]
   expect told(tab)
@@ -56,7 +56,7 @@ test "no stop is said to get the most if it gets them all, or ties" with test_ta
 test "in any rains, the story's stops are those that the map ends with, swept or not"
     with test_tabs {
   set_time_limit(120s)
-  tab = open_following(handful, Point { x: 647, y: -481 })
+  tab = open_following(handful, one_stop_grain)
   slide(tab, year: 60)
   var comparisons = Set<Text>()
   for rain in 0..=river.heaviest_rain {
