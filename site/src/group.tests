@@ -1,6 +1,6 @@
 import ./geometry { Point }
 import ./helpers/grains { one_stop_grain }
-import ./river { heaviest_rain }
+import ./helpers/sweeps { after_any_patient_sweep }
 import ./sweep
 
 fn grain_at(x: Int, y: Int) -> Grain { Grain { home: Point { x, y }, color: :jade } }
@@ -30,10 +30,14 @@ test "a group's part of a picture is just the members that are in it" {
   }
 }
 
+fn spot_by_grain(board: Board) -> Map<Grain, Int> {
+  Map.of(List.filled_by(grain_count, spot => spot), spot => (board[spot], spot))
+}
+
 // Every grain's handful, as spots on the unswept board. Sorting the whole mandala 12,800 times
 // would take minutes, so this sorts a circle round each grain that's wide enough to hold a handful.
 fn every_handful(original: Board) -> List<List<Int>> {
-  numbers = Map.of(List.filled_by(grain_count, spot => spot), spot => (original[spot], spot))
+  numbers = spot_by_grain(original)
   original.map(followed => {
     reach = if geometry.origin.distance_to(followed.home) < 800.0 { 190.0 } else { 280.0 }
     near = original.filter(grain => grain.home.distance_to(followed.home) < reach)
@@ -44,19 +48,15 @@ fn every_handful(original: Board) -> List<List<Int>> {
 test "after any patient sweep, in any rain, every handful ends up at all nine stops" {
   set_time_limit(300s)
   original = mandala.lay()
-  strokes = sweep.plan(original)
   handfuls = every_handful(original)
-  for minutes in sweep.shortest_patient..=sweep.longest {
-    sand = sweep.swept(original, strokes[..minutes])
-    swept_to = Map.of(List.filled_by(grain_count, spot => spot), spot => (sand[spot], spot))
+  after_any_patient_sweep(pour => {
+    swept_to = spot_by_grain(pour.sand)
     spots = original.map(grain => swept_to.get(grain) else panic("sweeping loses no grain"))
-    for rain in 0..=heaviest_rain {
-      ends = spots.map(spot => river.journey(spot, rain).stop)
-      missed = Stop.all.filter(stop => {
-        handfuls.any(handful => not handful.any(member => ends[member] == stop))
-      })
+    ends = spots.map(spot => pour.journeys[spot].stop)
+    missed = Stop.all.filter(stop => {
+      handfuls.any(handful => not handful.any(member => ends[member] == stop))
+    })
 
-      expect (minutes, rain, missed) == (minutes, rain, [])
-    }
-  }
+    expect (pour.minutes, pour.rain, missed) == (pour.minutes, pour.rain, [])
+  })
 }

@@ -1,7 +1,6 @@
 import ./geometry { Point }
-import ./mandala { Board }
-import ./pictures { Timetable }
-import ./river { Stop, heaviest_rain, last_week }
+import ./helpers/sweeps { Pour, after_any_brief_sweep, after_any_patient_sweep, after_any_sweep }
+import ./river { Stop }
 import ./sweep
 
 fn picture_where(keep: fn(Int, Grain) -> Bool) -> Picture {
@@ -60,97 +59,70 @@ test "one thin patch is no gap, but two are, and so is one that's nearly bare" {
 
 test "after any brief sweep, in any rains, the footbridge never has more than a torn wedge" {
   set_time_limit(120s)
-  original = mandala.lay()
-  strokes = sweep.plan(original)
-  for rain in 0..=heaviest_rain {
-    journeys = pictures.timetable(rain)
-    for minutes in 0..=sweep.longest_brief {
-      sand = sweep.swept(original, strokes[..minutes])
-      expect verdicts_while_filling(:footbridge, sand, journeys) == [:empty, :sparse, :wedge]
+  after_any_brief_sweep(pour => {
+    expect verdicts_while_filling(:footbridge, pour) == [:empty, :sparse, :wedge]
 
-      picture = pictures.picture_of(:resting(:footbridge), sand, journeys, last_week)
-      expect judge_full(picture) == :wedge
-      expect widest_gap(picture.grains) > 600.0
-    }
-  }
+    picture = pour.at_the_end(:footbridge)
+    expect judge_full(picture) == :wedge
+    expect widest_gap(picture.grains) > 600.0
+  })
 }
 
 test "after any patient sweep, in any rains, every stop ends up with the whole" {
   set_time_limit(120s)
-  original = mandala.lay()
-  strokes = sweep.plan(original)
-  for rain in 0..=heaviest_rain {
-    journeys = pictures.timetable(rain)
-    for minutes in sweep.shortest_patient..=sweep.longest {
-      sand = sweep.swept(original, strokes[..minutes])
-      for stop in Stop.all {
-        picture = pictures.picture_of(:resting(stop), sand, journeys, last_week)
-        expect judge_full(picture) == :whole
-        expect not tally(picture.grains).any(found => is_thin(found, picture.grains.size))
-        expect widest_gap(picture.grains) < 200.0
-      }
+  after_any_patient_sweep(pour => {
+    for stop in Stop.all {
+      picture = pour.at_the_end(stop)
+      expect judge_full(picture) == :whole
+      expect not tally(picture.grains).any(found => is_thin(found, picture.grains.size))
+      expect widest_gap(picture.grains) < 200.0
     }
-  }
+  })
 }
 
 test "after a patient sweep, no stop is called a wedge or ribbons while it fills" {
   set_time_limit(300s)
-  original = mandala.lay()
-  strokes = sweep.plan(original)
-  for rain in 0..=heaviest_rain {
-    journeys = pictures.timetable(rain)
-    for minutes in sweep.shortest_patient..=sweep.longest {
-      sand = sweep.swept(original, strokes[..minutes])
-      miscalled = Stop.all[1..].filter(stop => {
-        verdicts_while_filling(stop, sand, journeys).any(verdict => verdict is :wedge | :ribbons)
-      })
+  after_any_patient_sweep(pour => {
+    miscalled = Stop.all[1..].filter(stop => {
+      verdicts_while_filling(stop, pour).any(verdict => verdict is :wedge | :ribbons)
+    })
 
-      expect (minutes, rain, miscalled) == (minutes, rain, [])
-    }
-  }
+    expect (pour.minutes, pour.rain, miscalled) == (pour.minutes, pour.rain, [])
+  })
 }
 
 test "after a patient sweep, a stop is called whole by the time that it has 750 grains" {
   set_time_limit(120s)
-  original = mandala.lay()
-  strokes = sweep.plan(original)
-  for rain in 0..=heaviest_rain {
-    journeys = pictures.timetable(rain)
-    for minutes in sweep.shortest_patient..=sweep.longest {
-      sand = sweep.swept(original, strokes[..minutes])
-      for stop in Stop.all[1..] {
-        full = pictures.picture_of(:resting(stop), sand, journeys, last_week)
-        first = full.spots.sorted_by(spot => journeys[spot].arrives)[..750]
-        expect judge(first.map(spot => sand[spot]), shape_of(full)) == :whole
-      }
+  after_any_patient_sweep(pour => {
+    for stop in Stop.all[1..] {
+      full = pour.at_the_end(stop)
+      first = full.spots.sorted_by(spot => pour.journeys[spot].arrives)[..750]
+      expect judge(first.map(spot => pour.sand[spot]), shape_of(full)) == :whole
     }
-  }
+  })
 }
 
 test "after any sweep at all, a full stop is called whole only if it has no wide gap" {
   set_time_limit(120s)
-  original = mandala.lay()
-  strokes = sweep.plan(original)
-  timetables = List.filled_by(heaviest_rain + 1, rain => pictures.timetable(rain))
-  for minutes in 0..=sweep.longest {
-    sand = sweep.swept(original, strokes[..minutes])
-    for journeys in timetables {
-      for picture in pictures.take_all(sand, journeys, last_week)[..Stop.all.size] {
-        verdict = judge_full(picture)
-        expect verdict is :wedge | :ribbons | :whole
-        if minutes == 0 { expect verdict == :wedge }
-        if verdict == :whole {
-          expect minutes > sweep.longest_brief and widest_gap(picture.grains) < 200.0
-        }
+  after_any_sweep(pour => {
+    for stop in Stop.all {
+      picture = pour.at_the_end(stop)
+      verdict = judge_full(picture)
+      expect verdict is :wedge | :ribbons | :whole
+      if pour.minutes == 0 { expect verdict == :wedge }
+      if verdict == :whole {
+        expect pour.minutes > sweep.longest_brief and widest_gap(picture.grains) < 200.0
       }
     }
-  }
+  })
 }
 
 // What a stop below the steps is called as the weeks pass, without repeats. Play can show any week,
 // so this judges each one in which a grain arrives.
-fn verdicts_while_filling(stop: Stop, sand: Board, journeys: Timetable) -> List<Likeness> {
-  full = pictures.picture_of(:resting(stop), sand, journeys, last_week)
+fn verdicts_while_filling(stop: Stop, pour: Pour) -> List<Likeness> {
+  sand = pour.sand
+  journeys = pour.journeys
+  full = pour.at_the_end(stop)
   shape = shape_of(full)
   arrivals = full.spots.sorted_by(spot => journeys[spot].arrives)
   var picture = pictures.picture_of(:resting(stop), sand, journeys, 0)
