@@ -1,8 +1,9 @@
-import test_tabs { css, open_tab, wait }
+import test_tabs { BoundingBox, BrowserTab, css, open_tab }
 import ./helpers/controls { handful, open_following, slide }
 import ./helpers/grains { middle_grain }
 import ./helpers/layout { Pointer, expect_in_view, open_with, windows }
 import ./helpers/readouts { counts, heading, tallies }
+import ./helpers/stacks { at_each_turn }
 
 with test_tabs
 
@@ -102,6 +103,11 @@ test "on a laptop, every button and the story are whole above the sliders, with 
   }
 }
 
+fn expect_in_view_as(tab: BrowserTab, before: [BoundingBox]) {
+  expect_in_view(tab, "#picture, #viewer button", 3)
+  expect tab.bounding_boxes(css("#map, #picture")) == before
+}
+
 test "on a phone, a touched stop's picture and both buttons stay in view while a stack is laid" {
   set_time_limit(300s)
   (width, height) = each((844, 390), (390, 800))
@@ -115,11 +121,8 @@ test "on a phone, a touched stop's picture and both buttons stay in view while a
 
     before = tab.bounding_boxes(css("#map, #picture"))
     tab.click("Lay all pictures together")
-    for _ in 0..10 {
-      expect_in_view(tab, "#picture, #viewer button", 3)
-      expect tab.bounding_boxes(css("#map, #picture")) == before
-      wait(450ms)
-    }
+    _ = at_each_turn(tab, () => expect_in_view_as(tab, before))
+    expect_in_view_as(tab, before)
   }
 }
 

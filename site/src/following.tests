@@ -3,7 +3,8 @@ import test_tabs { BrowserTab, css, open_tab, wait }
 import ./helpers/controls { handful, key_toward, open_following, pinch, slide, touch }
 import ./helpers/drawings { Dot, bright, drawn, in_order, rims, ring, roundel }
 import ./helpers/grains { passing_grain, petal }
-import ./helpers/readouts { counts, ringed, says, tallies, titles, told }
+import ./helpers/readouts { badge, counts, ringed, says, tallies, titles, told }
+import ./helpers/stacks { at_each_turn }
 import ./sweep
 
 with test_tabs
@@ -183,11 +184,8 @@ test "a pinch that's touched at a stop comes from the whole mandala, and a stack
   expect says(tab, "The whole mandala, faintly.")
 
   tab.click("Lay all pictures together")
-  wait(200ms)
-  for so_far in [8, 17, 27, 37, 42, 45, 47, 51, 53, 100] {
-    expect tab.texts(css("#viewer .tally")) == ["{so_far} of the pinch"]
-    wait(450ms)
-  }
+  expect at_each_turn(tab, () => badge(tab))
+    == [8, 17, 27, 37, 42, 45, 47, 51, 53, 100].map(so_far => "{so_far} of the pinch")
 }
 
 test "choosing a group picks a grain, and letting go keeps the size until a reload" {
@@ -284,7 +282,7 @@ test "each picture keeps all its sand, and the members that it counts stand out 
     }
 
     expect tallies(tab)[at] == own.size
-    expect tab.texts(css("#viewer .tally")) == ["{own.size} of the handful"]
+    expect badge(tab) == "{own.size} of the handful"
     expect tab.texts(about_all) == plain.texts(about_all)
     if not all.is_empty() { expect drawn(tab, ".glow") == drawn(plain, ".glow") }
   }

@@ -6,6 +6,7 @@ import ./helpers/drawings { ring }
 import ./helpers/grains { even_split_grain, middle_grain }
 import ./helpers/layout { Pointer, expect_whole_on_screen, open_with, windows }
 import ./helpers/readouts { says, told }
+import ./helpers/stacks { at_each_turn }
 
 with test_tabs
 
@@ -149,26 +150,9 @@ test "on the narrowest phone, a handful's badge fits at every turn" {
   tab = open_with(each(Pointer.all), 320, 640)
   tab.click(handful)
   tab.click("Lay all pictures together")
-  for _ in 0..10 {
-    expect not tab.overflows_horizontally(css("html"))
-    wait(450ms)
-  }
-
+  expect at_each_turn(tab, () => tab.overflows_horizontally(css("html"))) == List.filled(10, false)
   expect tab.texts(css("#viewer :is(h2, .tally)")) == ["All Together", "400 of the handful"]
   for selector in ["#viewer .tally", ".play"] { expect_whole_on_screen(tab, selector, 320, 640) }
-}
-
-// Lays the pictures together and takes them apart. `check` runs at each turn, and at the end.
-fn through_a_stack(tab: BrowserTab, turns: Int, check: fn()) {
-  tab.click("Lay all pictures together")
-  for turn in 1..=turns {
-    expect tab.is_visible("All Together") == (turn == turns)
-    check()
-    wait(450ms)
-  }
-
-  tab.click("Take the pictures apart")
-  check()
 }
 
 test "on a phone, a group's stack moves no button, and they're clear of the sliders" {
@@ -179,7 +163,10 @@ test "on a phone, a group's stack moves no button, and they're clear of the slid
   tab.click(each(pinch, handful))
   tab.tap("Sea")
   before = levels(tab)
-  through_a_stack(tab, 9, () => expect_to_stay_put(tab, before))
+  tab.click("Lay all pictures together")
+  expect at_each_turn(tab, () => expect_to_stay_put(tab, before)).size == 9
+  tab.click("Take the pictures apart")
+  expect_to_stay_put(tab, before)
 
   sliders = tab.bounding_box(css("[aria-label=Sliders]"))
   shown = edges(tab.bounding_boxes(css("#picture, #viewer button")))
@@ -191,7 +178,10 @@ test "on the narrowest phone, a stack moves neither button to another row" {
   tab = open_with(each(Pointer.all), 320, 640)
   tab.click("Footbridge")
   before = levels(tab)
-  through_a_stack(tab, 10, () => expect_to_stay_put(tab, before))
+  tab.click("Lay all pictures together")
+  expect at_each_turn(tab, () => expect_to_stay_put(tab, before)).size == 10
+  tab.click("Take the pictures apart")
+  expect_to_stay_put(tab, before)
 }
 
 // Between them, these places, sweeps and years have each caption that the page doesn't open with,
@@ -227,7 +217,10 @@ test "in any window, no turn of a stack moves anything" {
   before = layouts(tab)
   tab.click(handful)
   slide(tab, year: 60)
-  through_a_stack(tab, 9, () => expect_the_same_layouts(tab, before))
+  tab.click("Lay all pictures together")
+  expect at_each_turn(tab, () => expect_the_same_layouts(tab, before)).size == 9
+  tab.click("Take the pictures apart")
+  expect_the_same_layouts(tab, before)
 }
 
 // A browser scrolls by itself to keep up with words that move at the top of the window.

@@ -2,7 +2,8 @@ import test_tabs { BrowserTab, css, open_tab, wait }
 import ./helpers/controls { open_following, pinch, slide }
 import ./helpers/drawings { drawn, in_order, roundel }
 import ./helpers/grains { petal }
-import ./helpers/readouts { counts, heading, is_closing, number, says, settings, share }
+import ./helpers/readouts { badge, counts, heading, is_closing, number, says, settings, share }
+import ./helpers/stacks { at_each_turn }
 
 with test_tabs
 
@@ -59,38 +60,28 @@ test "a stack that's taken apart goes back to the last stop, and can be laid afr
   expect tab.is_visible("All Together")
 }
 
-// Lays the pictures together, and gives each turn's heading and number of dots. Each turn must last
-// 450 ms, and only the last may have the closing caption.
-fn watch_turns(tab: BrowserTab) -> List<(Text, Int)> {
+// Lays the pictures together, and gives each turn's heading and number of dots.
+fn headings_and_sizes(tab: BrowserTab) -> List<(Text, Int)> {
   tab.click("Lay all pictures together")
-  var seen = List<(Text, Int)>()
-  for _ in places {
-    (title, size) = (heading(tab), drawn(tab, "#picture").size)
-    seen.push((title, size))
+  at_each_turn(tab, () => {
+    size = drawn(tab, "#picture").size
     expect share(tab).contains("{size.with_commas()} ")
-    expect is_closing(tab) == (title == "All Together")
-    if is_closing(tab) { break }
-
-    wait(449ms)
-    expect heading(tab) == title
-    wait(1ms)
-  }
-
-  seen
+    (heading(tab), size)
+  })
 }
 
 test "at 5 years, the seven empty stops get no turn" {
   tab = open_tab("/")
   slide(tab, year: 5)
   expect counts(tab) == [9657, 248, 0, 0, 0, 0, 0, 0, 0, 2895]
-  expect watch_turns(tab)
+  expect headings_and_sizes(tab)
     == [("Pouring Steps", 9657), ("+ Footbridge", 9905), ("All Together", 12_800)]
 }
 
 test "just poured, the pictures are all together at once" {
   tab = open_tab("/")
   slide(tab, year: 0)
-  expect watch_turns(tab) == [("All Together", 12_800)]
+  expect headings_and_sizes(tab) == [("All Together", 12_800)]
   expect tab.is_visible("Take the pictures apart")
 }
 
@@ -98,7 +89,7 @@ test "a stop with exactly 100 grains gets its turn" {
   tab = open_tab("/")
   slide(tab, rain: 0, year: 10)
   expect counts(tab)[2] == 100
-  expect watch_turns(tab) == [
+  expect headings_and_sizes(tab) == [
     ("Pouring Steps", 6663), ("+ Footbridge", 7319), ("+ Water Mill", 7419),
     ("All Together", 12_800),
   ]
@@ -108,7 +99,7 @@ test "when nothing is afloat, the sea's turn is the last" {
   set_time_limit(120s)
   tab = open_tab("/")
   slide(tab, year: 60)
-  seen = watch_turns(tab)
+  seen = headings_and_sizes(tab)
   expect seen.size == 9 and seen[7..] == [("+ Mangroves", 10_208), ("All Together", 12_800)]
 }
 
@@ -116,7 +107,7 @@ test "a skipped stop's few grains are in the full stack, and it can still be vis
   tab = open_tab("/")
   slide(tab, year: 3)
   expect counts(tab) == [11_926, 11, 0, 0, 0, 0, 0, 0, 0, 863]
-  expect watch_turns(tab) == [("Pouring Steps", 11_926), ("All Together", 12_800)]
+  expect headings_and_sizes(tab) == [("Pouring Steps", 11_926), ("All Together", 12_800)]
   expect drawn(tab, "#picture") == drawn(tab, "#laid")
 
   tab.click("Footbridge")
@@ -128,7 +119,7 @@ test "so are the last few travelers" {
   tab = open_tab("/")
   slide(tab, rain: 0, year: 59)
   expect counts(tab)[9] == 30
-  seen = watch_turns(tab)
+  seen = headings_and_sizes(tab)
   expect seen.size == 9 and seen[7].0 == "+ Mangroves"
   expect drawn(tab, "#picture") == drawn(tab, "#laid")
 }
@@ -148,7 +139,7 @@ test "an empty stop comes back when the stack is taken apart, and the next press
   }
 
   slide(tab, year: 24)
-  expect watch_turns(tab).map(turn => turn.0) == [
+  expect headings_and_sizes(tab).map(turn => turn.0) == [
     "Pouring Steps", "+ Footbridge", "+ Water Mill", "+ Rice Terrace", "+ Gorge Pool",
     "+ Little Sandbar", "+ Ferry Landing", "+ Mangroves", "+ Sea", "All Together",
   ]
@@ -159,10 +150,10 @@ test "a group's numbers don't decide the turns" {
   tab = open_following(pinch, petal)
   slide(tab, minutes: 55, year: 5)
   tab.click("Lay all pictures together")
-  for (title, so_far) in [("Pouring Steps", 76), ("+ Footbridge", 78), ("All Together", 100)] {
-    expect heading(tab) == title and tab.texts(css("#viewer .tally")) == ["{so_far} of the pinch"]
-    wait(450ms)
-  }
+  expect at_each_turn(tab, () => (heading(tab), badge(tab))) == [
+    ("Pouring Steps", "76 of the pinch"), ("+ Footbridge", "78 of the pinch"),
+    ("All Together", "100 of the pinch"),
+  ]
 }
 
 test "a slider that's moved after the press neither adds a turn nor takes one away" {
@@ -170,11 +161,7 @@ test "a slider that's moved after the press neither adds a turn nor takes one aw
   slide(tab, year: 5)
   tab.click("Lay all pictures together")
   slide(tab, year: each(0, 24))
-  for title in ["Pouring Steps", "+ Footbridge", "All Together"] {
-    expect heading(tab) == title
-    wait(450ms)
-  }
-
+  expect at_each_turn(tab, () => heading(tab)) == ["Pouring Steps", "+ Footbridge", "All Together"]
   expect drawn(tab, "#picture") == drawn(tab, "#laid")
 }
 
@@ -207,7 +194,7 @@ test "laying the pictures together pauses the years at the next notch, until Pla
   tab = open_tab("/")
   play_from(tab, 5 * 52, 100ms)
   expect tab.is_visible("Pause")
-  expect watch_turns(tab)
+  expect headings_and_sizes(tab)
     == [("Pouring Steps", 9272), ("+ Footbridge", 9554), ("All Together", 12_800)]
   wait(1s)
   expect tab.is_visible("Play") and tab.value("Years") == "273"
@@ -224,7 +211,7 @@ test "a stop that reaches 100 grains only at that notch gets its turn" {
   tab = open_tab("/")
   play_from(tab, 195, 50ms)
   expect counts(tab)[1] < 100
-  expect watch_turns(tab)
+  expect headings_and_sizes(tab)
     == [("Pouring Steps", 10_952), ("+ Footbridge", 11_057), ("All Together", 12_800)]
   expect counts(tab)[1] == 105 and tab.value("Years") == "208"
 }
@@ -234,7 +221,7 @@ test "the last travelers don't land before their turn, or when the pictures are 
   tab = open_tab("/")
   slide(tab, rain: 0)
   play_from(tab, 56 * 52, 100ms)
-  seen = watch_turns(tab)
+  seen = headings_and_sizes(tab)
   expect seen.size == 10 and seen[8..] == [("+ Sea", 12_470), ("All Together", 12_800)]
   tab.click("Take the pictures apart")
   wait(1s)
@@ -270,15 +257,14 @@ test "whatever was running before the press, each turn adds 100 grains or more" 
   expect week % 13 == 0
   if running is :nothing | :brushes { expect week == notch * 13 }
 
-  var laid = 0
-  for _ in 0..totals.count(total => total >= 100) {
-    size = number(share(tab).replace("All ", "").cut(' ').0)
-    expect size >= laid + 100 and counts(tab) == totals
-    laid = size
-    wait(450ms)
-  }
+  sizes = at_each_turn(tab, () => {
+    expect counts(tab) == totals
+    number(share(tab).replace("All ", "").cut(' ').0)
+  })
 
-  expect laid == 12_800
+  expect sizes.size == totals.count(total => total >= 100) and sizes.last() == 12_800
+  expect sizes[0] >= 100
+  for turn in 1..sizes.size { expect sizes[turn] >= sizes[turn - 1] + 100 }
 }
 
 test "when the years are over, the full stack's suggestion replays them and keeps every grain" {
@@ -286,7 +272,8 @@ test "when the years are over, the full stack's suggestion replays them and keep
   tab = open_tab("/")
   tab.set_frame_rate(4)
   slide(tab, year: 60)
-  _ = watch_turns(tab)
+  tab.click("Lay all pictures together")
+  wait(5s)
   expect heading(tab) == "All Together" and tab.is_visible("Replay")
 
   tab.click("Let the years pass")

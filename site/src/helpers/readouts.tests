@@ -24,9 +24,10 @@ pub fn ringed(tab: BrowserTab) -> List<Text> { tab.texts(css(".station:has(.ring
 // What Sweeping, Rains and Years say that they're set to.
 pub fn settings(tab: BrowserTab) -> List<Text> { tab.texts(css(".setting")) }
 
-// The large picture's heading, and the share of the sand that it says it has.
+// The large picture's heading, its share of the sand, and the badge with its number of the group.
 pub fn heading(tab: BrowserTab) -> Text { text_of(tab, "#viewer h2") }
 pub fn share(tab: BrowserTab) -> Text { text_of(tab, ".share") }
+pub fn badge(tab: BrowserTab) -> Text { text_of(tab, "#viewer .tally") }
 
 // Whether the large picture's caption has these words in it.
 pub fn says(tab: BrowserTab, text: Str) -> Bool { text_of(tab, ".caption").contains(text) }
