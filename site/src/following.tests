@@ -3,6 +3,7 @@ import test_tabs { BrowserTab, css, open_tab, wait }
 import ./helpers/controls { handful, key_toward, open_following, pinch, slide, touch }
 import ./helpers/drawings { Dot, bright, drawn, in_order, rims, ring, roundel }
 import ./helpers/grains { passing_grain, petal }
+import ./helpers/layout { open_with }
 import ./helpers/readouts { badge, counts, ringed, says, tallies, titles, told }
 import ./helpers/stacks { at_each_turn }
 import ./sweep
@@ -11,8 +12,7 @@ with test_tabs
 
 test "a touched grain is ringed at its home, where it was swept, and along its way" {
   set_time_limit(120s)
-  tab = open_tab("/")
-  tab.resize(1380, 860)
+  tab = open_with(:mouse, 1380, 860)
   aim = drawn(tab, "#picture")[600].at
   touch(tab, "#picture", aim)
   home = ring(tab, "#viewer")
@@ -48,8 +48,7 @@ test "in any rains, a traveler's ring is round its dot on the river" {
 
 test "a touch on bare slate follows nothing, but the laid mandala always has a grain" {
   set_time_limit(120s)
-  tab = open_tab("/")
-  tab.resize(1380, 860)
+  tab = open_with(:mouse, 1380, 860)
   bare = Point { x: -500, y: 500 }
   touch(tab, "#picture", bare)
   expect tab.count(css(".ring")) == 0
@@ -169,8 +168,7 @@ test "each place says how many of the group it has, whatever the sliders do" {
 
 test "a pinch that's touched at a stop comes from the whole mandala, and a stack gathers it" {
   set_time_limit(120s)
-  tab = open_tab("/")
-  tab.resize(1380, 860)
+  tab = open_with(:mouse, 1380, 860)
   slide(tab, minutes: 55)
   totals = counts(tab)
   tab.click(pinch)
@@ -222,8 +220,7 @@ test "another size keeps the followed grain, and the button names the size" {
 
 test "bare slate lets a group go, and a touched grain brings one of the same size" {
   set_time_limit(120s)
-  tab = open_tab("/")
-  tab.resize(1380, 860)
+  tab = open_with(:mouse, 1380, 860)
   tab.click(handful)
   touch(tab, "#picture", Point { x: -500, y: 500 })
   expect tab.count(css(".ring, .tally")) == 0

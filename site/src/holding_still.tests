@@ -4,17 +4,16 @@ import ./geometry { Point }
 import ./helpers/controls { handful, pinch, slide, steer_to }
 import ./helpers/drawings { ring }
 import ./helpers/grains { even_split_grain, middle_grain }
-import ./helpers/layout { Pointer, expect_whole_on_screen, open_with, windows }
-import ./helpers/readouts { says, told }
+import ./helpers/layout { Pointer, expect_in_view, open_with, sliders, windows }
+import ./helpers/readouts { told }
+import ./helpers/scenes { every_wording, go_to }
 import ./helpers/stacks { at_each_turn }
 
 with test_tabs
 
 const jade_grain = Point { x: 339, y: -678 }
 
-fn scroll_down(tab: BrowserTab, pixels: F64) {
-  tab.scroll_by(css("[aria-label=Sliders]"), 0.0, pixels)
-}
+fn scroll_down(tab: BrowserTab, pixels: F64) { tab.scroll_by(css(sliders), 0.0, pixels) }
 
 fn scroll_to_foot(tab: BrowserTab) { scroll_down(tab, 5000.0) }
 
@@ -82,9 +81,7 @@ test "nothing moves when a pinch's story loses a sentence, or gets it back" {
 fn layouts(tab: BrowserTab) -> List<List<F64>> {
   windows.map(((width, height)) => {
     tab.resize(width, height)
-    expect not tab.overflows_horizontally(
-      css("html, #viewer, hgroup, .story, [aria-label=Sliders]")
-    )
+    expect not tab.overflows_horizontally(css("html, #viewer, hgroup, .story, {sliders}"))
     boxes = tab.bounding_boxes(css("main, #map, #picture, button"))
 
     // The last is Play, which is fixed to the window.
@@ -145,14 +142,15 @@ test "in any window, no group's story moves anything, from the shortest to the l
   expect_the_same_layouts(tab, before)
 }
 
-test "on the narrowest phone, a handful's badge fits at every turn" {
+test "starting a group moves no drawing or button from under the visitor's finger" {
   set_time_limit(120s)
-  tab = open_with(each(Pointer.all), 320, 640)
+  (width, height) = each((1380, 860), (1280, 620), (844, 390), (390, 800))
+  tab = open_with(:mouse, width, height)
+  tab.click("One grain")
+  targets = css("#laid, #picture, #map, .story button, #viewer button")
+  before = tab.bounding_boxes(targets)
   tab.click(handful)
-  tab.click("Lay all pictures together")
-  expect at_each_turn(tab, () => tab.overflows_horizontally(css("html"))) == List.filled(10, false)
-  expect tab.texts(css("#viewer :is(h2, .tally)")) == ["All Together", "400 of the handful"]
-  for selector in ["#viewer .tally", ".play"] { expect_whole_on_screen(tab, selector, 320, 640) }
+  expect tab.bounding_boxes(targets) == before
 }
 
 test "on a phone, a group's stack moves no button, and they're clear of the sliders" {
@@ -167,10 +165,7 @@ test "on a phone, a group's stack moves no button, and they're clear of the slid
   expect at_each_turn(tab, () => expect_to_stay_put(tab, before)).size == 9
   tab.click("Take the pictures apart")
   expect_to_stay_put(tab, before)
-
-  sliders = tab.bounding_box(css("[aria-label=Sliders]"))
-  shown = edges(tab.bounding_boxes(css("#picture, #viewer button")))
-  expect shown.size == 6 and shown.all(edge => 0.0 <= edge <= sliders.y)
+  expect_in_view(tab, "#picture, #viewer button", count: 3)
 }
 
 test "on the narrowest phone, a stack moves neither button to another row" {
@@ -184,29 +179,13 @@ test "on the narrowest phone, a stack moves neither button to another row" {
   expect_to_stay_put(tab, before)
 }
 
-// Between them, these places, sweeps and years have each caption that the page doesn't open with,
-// each suggestion, the longest names and the longest settings of the sliders.
-const sights: List<(Text, Int, Int, Text)> = [
-  ("Pouring Steps", 0, 0, "The sand lies where"),
-  ("Travelers", 0, 0, "Nothing is afloat"),
-  ("Sea", 0, 0, "No sand has settled"),
-  ("Travelers", 0, 9, "between stops"),
-  ("Footbridge", 22, 3, "too soon to say"),
-  ("Ferry Landing", 22, 60, "still gaps"),
-  ("Ferry Landing", 44, 60, "so finely"),
-  ("Little Sandbar", 55, 60, "from their neighbors"),
-]
-
 test "in any window, no group, caption, suggestion or setting moves anything" {
   set_time_limit(600s)
   tab = open_with(each(Pointer.all), 1280, 800)
   before = layouts(tab)
   tab.click(handful)
-  slide(tab, rain: 7)
-  for (place, minutes, year, caption) in sights {
-    slide(tab, minutes: minutes, year: year)
-    tab.click(place)
-    expect says(tab, caption)
+  for scene in every_wording {
+    go_to(tab, scene)
     expect_the_same_layouts(tab, before)
   }
 }

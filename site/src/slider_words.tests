@@ -1,12 +1,13 @@
 // Each slider's name and setting are whole and apart, and no setting moves a track.
 import test_tabs { BoundingBox, BrowserTab, css, wait }
 import ./helpers/controls { slide }
-import ./helpers/layout { Pointer, expect_in_view, expect_whole_on_screen, open_with, windows }
+import ./helpers/layout {
+  Pointer, expect_in_view, expect_inside, expect_no_overlaps, open_with, sliders, whole_window,
+  windows,
+}
 import ./helpers/readouts { settings }
 
 with test_tabs
-
-const sliders = "[aria-label=Sliders]"
 
 fn tracks(tab: BrowserTab) -> List<BoundingBox> { tab.bounding_boxes(css("{sliders} input")) }
 
@@ -18,8 +19,7 @@ fn expect_whole_and_apart(tab: BrowserTab, lines: Int = 1) {
   expect names.size == 3 and shown.size == 3
   for at, name in names { expect shown[at].x - (name.x + name.width) >= 6.0 }
 
-  parts = tab.bounding_boxes(css("{sliders} :is(label, .setting, input, small, button)"))
-  for at, part in parts { expect not parts[..at].any(other => other.overlaps(part)) }
+  expect_no_overlaps(tab, "{sliders} :is(label, .setting, input, small, button)")
 
   // Words can't be made to fit by shrinking them, or by stacking them until they hide the page.
   for words in names + shown { expect 18.0 <= words.height <= 25.0 * F64(lines) }
@@ -37,7 +37,7 @@ test "on a phone that's on its side, a patient sweep is clear of its name, and t
   expect settings(tab)[0] == "Patient, 55 min"
   expect_whole_and_apart(tab)
   tab.tap("Sea")
-  expect_in_view(tab, "#picture, #viewer button", 3)
+  expect_in_view(tab, "#picture, #viewer button", count: 3)
 }
 
 test "on a tablet, Keep sweeping never crowds the setting or moves a track" {
@@ -62,7 +62,7 @@ test "with a finger, long settings are clear of their names, and all of Play is 
   for (width, height) in [(769, 300), (320, 640), (768, 300), (812, 375), (860, 400), (932, 430)] {
     tab.resize(width, height)
     expect_whole_and_apart(tab)
-    expect_whole_on_screen(tab, ".play", width, height)
+    expect_inside(tab, ".play", whole_window(width, height))
   }
 }
 
@@ -72,9 +72,9 @@ test "with a mouse, long settings are clear of their names, and a laptop needs n
   tab = open_with(:mouse, width, height)
   choose_long_settings(tab)
   expect_whole_and_apart(tab)
-  expect_whole_on_screen(tab, ".play", width, height)
+  expect_inside(tab, ".play", whole_window(width, height))
   if width >= 1280 {
-    expect_in_view(tab, ".stage button, .story p", 17)
+    expect_in_view(tab, ".stage button, .story p", count: 17)
     expect tab.bounding_box(css("main")).height == F64(height)
   }
 }
@@ -84,7 +84,7 @@ fn tracks_at(tab: BrowserTab, sizes: [(Int, Int)], lines: Int) -> List<List<Boun
   sizes.map(((width, height)) => {
     tab.resize(width, height)
     expect_whole_and_apart(tab, lines: lines)
-    expect_whole_on_screen(tab, ".play", width, height)
+    expect_inside(tab, ".play", whole_window(width, height))
     tracks(tab)
   })
 }

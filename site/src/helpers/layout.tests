@@ -1,5 +1,5 @@
 // The windows that the layout is tried in, and what it means to be in view.
-import test_tabs { BrowserTab, css, open_blank_tab }
+import test_tabs { BoundingBox, BrowserTab, css, open_blank_tab }
 
 // Phones both ways up, tablets and desktops, and short windows on each side of the layout's breaks.
 pub const windows: List<(Int, Int)> = [
@@ -19,18 +19,34 @@ pub fn open_with(pointer: Pointer, width: Int, height: Int) -> BrowserTab {
   tab
 }
 
-pub fn expect_in_view(tab: BrowserTab, selector: Str, count: Int) {
-  sliders = tab.bounding_box(css("[aria-label=Sliders]"))
+pub const sliders = "[aria-label=Sliders]"
+
+// `selector` must find `count` elements, which are whole in the window and clear of the sliders.
+pub fn expect_in_view(tab: BrowserTab, selector: Str, count: Int = 1) {
+  bar = tab.bounding_box(css(sliders))
+  expect_inside(
+    tab,
+    selector,
+    BoundingBox { x: 0.0, y: 0.0, width: bar.width, height: bar.y },
+    count: count,
+  )
+}
+
+// `selector` must find `count` elements, and no part of any may be outside `area`.
+pub fn expect_inside(tab: BrowserTab, selector: Str, area: BoundingBox, count: Int = 1) {
   boxes = tab.bounding_boxes(css(selector))
   expect boxes.size == count
   for box in boxes {
-    expect 0.0 <= box.y and box.y + box.height <= sliders.y
-    expect 0.0 <= box.x and box.x + box.width <= sliders.width
+    expect area.x <= box.x and box.x + box.width <= area.x + area.width
+    expect area.y <= box.y and box.y + box.height <= area.y + area.height
   }
 }
 
-pub fn expect_whole_on_screen(tab: BrowserTab, selector: Str, width: Int, height: Int) {
-  box = tab.bounding_box(css(selector))
-  expect 0.0 <= box.x and box.x + box.width <= F64(width)
-  expect 0.0 <= box.y and box.y + box.height <= F64(height)
+pub fn expect_no_overlaps(tab: BrowserTab, selector: Str) {
+  boxes = tab.bounding_boxes(css(selector))
+  for at, box in boxes { expect not boxes[..at].any(other => other.overlaps(box)) }
+}
+
+pub fn whole_window(width: Int, height: Int) -> BoundingBox {
+  BoundingBox { x: 0.0, y: 0.0, width: F64(width), height: F64(height) }
 }
