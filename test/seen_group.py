@@ -1,72 +1,49 @@
 #!/usr/bin/env python3
-"""Checks in screenshots, as seen.py does, that a group stands out and that the rest still shows."""
+"""Checks in screenshots that a group stands out, and that the rest still shows."""
 import math
 import sys
 
 sys.dont_write_bytecode = True
-from seen import DESKTOP, GROUND, PHONE, ROUNDELS, SAND
-from seen import Drawing, expect, failures, photograph, washed_share
+from helpers.checks import expect, expect_wash_to_fill_small_gaps, finish, on_open_water
+from helpers.colors import GROUND, SAND
+from helpers.page import DESKTOP, PHONE, ROUNDELS, Photo, bright, receding
 
-BRIGHT, RECEDING = ".bright > g:first-of-type", ".receding"
-
-# For each drawing, where the group's dots are and where all the dots are.
-DRAWINGS = {
-    svg: [(svg, BRIGHT), (svg, RECEDING)] for svg in ["#laid svg", "#picture svg"] + ROUNDELS
+# Wherever the group is shown, the drawing of its dots and the drawing of all the dots.
+PAIRS = {
+    svg: (bright(svg), receding(svg)) for svg in ["#laid svg", "#picture svg"] + ROUNDELS
 } | {
-    "swept": [("#scoop", BRIGHT), ("#swept svg", "")],
-    "river": [("#members-afloat", ""), ("#afloat", "")],
+    "swept": (bright("#scoop"), "#swept svg"),
+    "river": ("#members-afloat", "#afloat"),
 }
 
 
-def drawings(name, window, steps):
-    parts = [part for pair in DRAWINGS.values() for part in pair]
-    question = ", ".join(f'describe(tab, "{svg}", part: "{part}")' for svg, part in parts)
-    screenshot, descriptions = photograph(name, window, steps, f"[{question}]")
-    found = [
-        Drawing(text, screenshot, svg in ROUNDELS)
-        for (svg, _), text in zip(parts, descriptions, strict=True)
-    ]
-    return dict(zip(DRAWINGS, zip(found[::2], found[1::2]), strict=True))
-
-
-def each_dot(drawing):
-    return [(dot, SAND[color]) for color, dots in drawing.dots.items() for dot in dots]
-
-
-def on_open_water(page, dots):
-    river, discs = page["river"][0], [page[svg][0] for svg in ROUNDELS]
-    return [
-        (dot, color) for dot, color in dots
-        if all(
-            math.dist(river.in_window(dot), disc.in_window((0, 0))) > 0.62 * disc.width
-            for disc in discs
-        )
-    ]
-
-
-def expect_group_to_stand_out(scene, page):
-    for name, (group, everything) in page.items():
+def expect_group_to_stand_out(photo):
+    scene, river = photo.scene, photo["#members-afloat"]
+    roundels = [photo[receding(svg)] for svg in ROUNDELS]
+    for name, pair in PAIRS.items():
         def in_the_open(dots):
-            return on_open_water(page, dots) if name == "river" else dots
+            return on_open_water(dots, river, roundels) if name == "river" else dots
+
+        group, everything = (photo[drawing] for drawing in pair)
 
         # Members lie under each other and the ring, most of all in a roundel.
-        members = in_the_open(each_dot(group))
-        seen = sum(math.dist(group.pixel(dot), color) < 50 for dot, color in members)
+        members = in_the_open(group.each_dot())
+        seen = sum(math.dist(group.pixel(dot), SAND[color]) < 50 for dot, color in members)
         least = 0.2 if name in ROUNDELS else 0.7
         expect(seen > least * len(members), f"{scene}: {seen} of {len(members)} stand out in {name}")
 
+        slate = GROUND["slate"]
         strengths = sorted(
-            math.dist(everything.pixel(dot), GROUND["slate"]) / math.dist(color, GROUND["slate"])
-            for dot, color in in_the_open(set(each_dot(everything)) - set(each_dot(group)))
+            math.dist(everything.pixel(dot), slate) / math.dist(SAND[color], slate)
+            for dot, color in in_the_open(set(everything.each_dot()) - set(group.each_dot()))
         )
         typical = strengths[len(strengths) // 2]
         expect(0.25 < typical < 0.7, f"{scene}: the rest is {typical:.0%} as bright in {name}")
 
     # Only a rim is pale in all of red, green and blue.
-    river, _ = page["river"]
-    for (x, y), _ in on_open_water(page, each_dot(river)):
+    for (x, y), _ in on_open_water(river.each_dot(), river, roundels):
         rim = [(x + 17 * math.cos(step), y + 17 * math.sin(step)) for step in range(19)]
-        is_crowded = sum(math.dist((x, y), dot) < 32 for dot, _ in each_dot(river)) > 1
+        is_crowded = sum(math.dist((x, y), dot) < 32 for dot, _ in river.each_dot()) > 1
         pale = sum(min(river.pixel(point)) > 120 for point in rim)
         expect(is_crowded or pale > 15, f"{scene}: the traveler at {x}, {y} has no rim")
 
@@ -74,15 +51,14 @@ def expect_group_to_stand_out(scene, page):
 def main():
     steps = [
         "steer_to(tab, petal)", "tab.click(handful)",
-        'tab.type("Sweeping", "55")', 'tab.click("Little Sandbar")',
+        "slide(tab, minutes: 55)", 'tab.click("Little Sandbar")',
     ]
     for scene, window in [("handful", DESKTOP), ("handful-on-a-phone", PHONE)]:
-        page = drawings(scene, window, steps)
-        expect_group_to_stand_out(scene, page)
-        share = washed_share(page["#picture svg"][1], 30, 70)
-        expect(share > 0.95, f"{scene}: the wash fills only {share:.0%} of the small gaps")
+        photo = Photo(scene, window, steps, [name for pair in PAIRS.values() for name in pair])
+        expect_group_to_stand_out(photo)
+        expect_wash_to_fill_small_gaps(scene, photo[receding("#picture svg")])
 
-    sys.exit("\n".join(failures) or 0)
+    finish()
 
 
 if __name__ == "__main__":

@@ -11,10 +11,10 @@ pub const windows: List<(Int, Int)> = [
 // A touch screen gets larger words and buttons, so it lays the same window out differently.
 pub type Pointer = finger | mouse
 
-pub fn open_with(pointer: Pointer, width: Int, height: Int) -> BrowserTab {
+pub fn open_with(pointer: Pointer, width: Int, height: Int, pixel_ratio: F64 = 1.0) -> BrowserTab {
   tab = open_blank_tab()
   if pointer == :finger { tab.add_touch_screen() }
-  tab.resize(width, height)
+  tab.resize(width, height, pixel_ratio: pixel_ratio)
   tab.visit("/")
   tab
 }
