@@ -1,6 +1,6 @@
 import ./circle { Circle }
-import ./following { Story }
 import ./sliders { Sliders }
+import ./story_panel { StoryPanel }
 import ./transit_map { TransitMap }
 import ./viewer { Viewer }
 
@@ -17,7 +17,7 @@ view Page() {
     <div class="stage">
       <Circle/>
       <TransitMap/>
-      <Story/>
+      <StoryPanel/>
       <Viewer/>
     </div>
     <Sliders/>

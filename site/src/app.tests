@@ -1,5 +1,5 @@
 import test_tabs { open_tab }
-import ./helpers/readouts { counts, heading, tallies }
+import ./helpers/readouts { badges, counts, heading }
 
 with test_tabs
 
@@ -22,6 +22,6 @@ test "whatever is pressed, every grain is counted" {
   for _ in 0..8 {
     tab.run_random_steps(5)
     expect counts(tab).sum() == 12_800
-    expect (tallies(tab).size, tallies(tab).sum()) is (0, 0) | (10, 100) | (10, 400)
+    expect (badges(tab).size, badges(tab).sum()) is (0, 0) | (10, 100) | (10, 400)
   }
 }

@@ -1,9 +1,11 @@
 // The mandala before and after the brushes.
 import ./dots
-import ./following { GrainPicker, Ring, RingAmong, Spotlight }
+import ./following
 import ./group { Amount }
 import ./looking
 import ./mandala { Spot, grain_count }
+import ./marks { Ring, RingAmong, Spotlight }
+import ./picker { GrainPicker }
 import ./room { Steady }
 import ./sand { BrightSand, Disc, Overlay, Sand }
 import ./scene

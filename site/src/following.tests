@@ -4,9 +4,10 @@ import ./helpers/controls { handful, key_toward, open_following, pinch, slide, t
 import ./helpers/drawings { Dot, bright, drawn, in_order, rims, ring, roundel }
 import ./helpers/grains { passing_grain, petal }
 import ./helpers/layout { open_with }
-import ./helpers/readouts { badge, counts, ringed, says, tallies, titles, told }
+import ./helpers/readouts { badge, badges, counts, ringed, says, titles, told }
 import ./helpers/stacks { at_each_turn }
 import ./sweep
+import ./geometry { Point, origin }
 
 with test_tabs
 
@@ -149,20 +150,20 @@ fn chosen_amount(tab: BrowserTab) -> List<Text> { tab.texts(css(".story [aria-pr
 test "each place says how many of the group it has, whatever the sliders do" {
   set_time_limit(120s)
   tab = open_following(pinch, petal)
-  expect tallies(tab) == [0, 37, 39, 0, 0, 0, 0, 0, 0, 24]
+  expect badges(tab) == [0, 37, 39, 0, 0, 0, 0, 0, 0, 24]
   slide(tab, year: 0)
-  expect tallies(tab) == [100, 0, 0, 0, 0, 0, 0, 0, 0, 0]
+  expect badges(tab) == [100, 0, 0, 0, 0, 0, 0, 0, 0, 0]
   slide(tab, year: 60)
-  expect tallies(tab) == [0, 48, 52, 0, 0, 0, 0, 0, 0, 0]
+  expect badges(tab) == [0, 48, 52, 0, 0, 0, 0, 0, 0, 0]
   slide(tab, minutes: 55)
-  expect tallies(tab) == [8, 11, 15, 14, 7, 6, 6, 14, 19, 0]
+  expect badges(tab) == [8, 11, 15, 14, 7, 6, 6, 14, 19, 0]
   tab.click(handful)
   slide(tab, rain: 8)
-  expect tallies(tab) == [29, 48, 30, 47, 39, 21, 29, 30, 127, 0]
+  expect badges(tab) == [29, 48, 30, 47, 39, 21, 29, 30, 127, 0]
 
   for at, title in titles(tab) {
     description = tab.attribute(title, "aria-describedby") else panic("it isn't read out")
-    expect tab.texts(css("#{description}")) == ["{tallies(tab)[at]} of the handful"]
+    expect tab.texts(css("#{description}")) == ["{badges(tab)[at]} of the handful"]
   }
 }
 
@@ -175,10 +176,11 @@ test "a pinch that's touched at a stop comes from the whole mandala, and a stack
   tab.click("Rice Terrace")
   touch(tab, "#picture", petal)
   expect ring(tab, "#viewer") == petal
-  expect tallies(tab) == [8, 9, 10, 10, 5, 3, 2, 4, 2, 47] and counts(tab) == totals
+  expect badges(tab) == [8, 9, 10, 10, 5, 3, 2, 4, 2, 47] and counts(tab) == totals
 
   tab.click("Little Sandbar")
-  expect tab.texts(css("hgroup :is(.share, .tally)")) == ["605 of 12,800 grains", "3 of the pinch"]
+  expect tab.texts(css("hgroup :is(.share, .group-badge)"))
+    == ["605 of 12,800 grains", "3 of the pinch"]
   expect says(tab, "The whole mandala, faintly.")
 
   tab.click("Lay all pictures together")
@@ -194,13 +196,13 @@ test "choosing a group picks a grain, and letting go keeps the size until a relo
   expect tab.is_focused("One grain") and tab.count(css(".ring")) == 0
 
   for key in ["tab", "tab", "enter"] { tab.press(key) }
-  expect ringed(tab) == ["Footbridge"] and tallies(tab).sum() == 400
+  expect ringed(tab) == ["Footbridge"] and badges(tab).sum() == 400
 
   tab.click("Let it go")
-  expect tab.count(css(".ring, .tally, [aria-describedby]")) == 0
+  expect tab.count(css(".ring, .group-badge, [aria-describedby]")) == 0
     and chosen_amount(tab) == [handful]
   tab.click(each("Follow a handful", handful))
-  expect tallies(tab).sum() == 400
+  expect badges(tab).sum() == 400
 
   tab.reload()
   expect tab.count(css(".ring")) == 0 and chosen_amount(tab) == ["One grain"]
@@ -211,9 +213,9 @@ test "another size keeps the followed grain, and the button names the size" {
   tab.click(handful)
   home = ring(tab, "#laid")
   tab.click("One grain")
-  expect ring(tab, "#laid") == home and tab.count(css(".tally")) == 0
+  expect ring(tab, "#laid") == home and tab.count(css(".group-badge")) == 0
   tab.click(pinch)
-  expect ring(tab, "#laid") == home and tallies(tab).sum() == 100
+  expect ring(tab, "#laid") == home and badges(tab).sum() == 100
   tab.click("Let it go")
   expect tab.is_visible("Follow a pinch")
 }
@@ -223,9 +225,9 @@ test "bare slate lets a group go, and a touched grain brings one of the same siz
   tab = open_with(:mouse, 1380, 860)
   tab.click(handful)
   touch(tab, "#picture", Point { x: -500, y: 500 })
-  expect tab.count(css(".ring, .tally")) == 0
+  expect tab.count(css(".ring, .group-badge")) == 0
   touch(tab, "#laid", Point { x: -500, y: 500 })
-  expect tallies(tab).sum() == 400
+  expect badges(tab).sum() == 400
 }
 
 // A second opinion, from the dots as they're drawn. Those come from top to bottom and then from
@@ -278,7 +280,7 @@ test "each picture keeps all its sand, and the members that it counts stand out 
       expect drawn(tab, "{drawing} .receding") == all and bright(tab, drawing) == own
     }
 
-    expect tallies(tab)[at] == own.size
+    expect badges(tab)[at] == own.size
     expect badge(tab) == "{own.size} of the handful"
     expect tab.texts(about_all) == plain.texts(about_all)
     if not all.is_empty() { expect drawn(tab, ".glow") == drawn(plain, ".glow") }
@@ -297,7 +299,7 @@ test "members that are passing under a stop count as travelers, and aren't drawn
   set_time_limit(120s)
   tab = open_following(handful, passing_grain)
   slide(tab, year: 15)
-  expect tallies(tab) == [0, 0, 0, 0, 0, 0, 0, 0, 0, 400]
+  expect badges(tab) == [0, 0, 0, 0, 0, 0, 0, 0, 0, 400]
   for title in tab.texts(css(".station:not(.travelers) .name")) {
     expect bright(tab, "button[aria-label='{title}']").is_empty()
   }

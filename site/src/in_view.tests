@@ -2,10 +2,7 @@
 import test_tabs { BoundingBox, BrowserTab, css }
 import ./helpers/controls { handful, open_following, slide }
 import ./helpers/grains { middle_grain }
-import ./helpers/layout {
-  Pointer, expect_in_view, expect_inside, expect_no_overlaps, open_with, sliders, whole_window,
-  windows,
-}
+import ./helpers/layout { Pointer, expect_in_view, expect_inside, expect_no_overlaps, open_with, sliders, whole_window, windows }
 import ./helpers/readouts { badge, heading }
 import ./helpers/scenes { go_to, longest_words }
 import ./helpers/stacks { at_each_turn }
@@ -111,13 +108,13 @@ test "on the narrowest phone, a handful's badge fits at every turn" {
   tab.click("Lay all pictures together")
   expect at_each_turn(tab, () => tab.overflows_horizontally(css("html"))) == List.filled(10, false)
   expect heading(tab) == "All Together" and badge(tab) == "400 of the handful"
-  expect_inside(tab, "#viewer .tally, .play", whole_window(320, 640), count: 2)
+  expect_inside(tab, "#viewer .group-badge, .play", whole_window(320, 640), count: 2)
 }
 
 test "in any window, the names and numbers are whole on the map, and none overlaps another" {
   set_time_limit(300s)
   tab = open_following(handful, middle_grain)
-  labels = "#map :is(.name, .count, .tally)"
+  labels = "#map :is(.name, .count, .group-badge)"
   for (minutes, rain, year) in [(3, 4, 0), (3, 0, 12), (3, 4, 60), (55, 8, 60)] {
     slide(tab, minutes: minutes, rain: rain, year: year)
     for (width, height) in windows {

@@ -4,6 +4,9 @@ import ./pattern { Color }
 import ./river { Journey, Stop, Week, leg }
 import ./words
 
+// This stands in for a story while nothing is followed.
+pub const invitation = "Each grain has a journey of its own. Touch one in the large picture to follow it, or tab there and use the arrow keys."
+
 pub fn tell(color: Color, journey: Journey, week: Week) -> Text {
   grain = "This {color.name} grain"
   if journey.stop == :steps { return "{grain} has lodged in the Pouring Steps for good." }
@@ -33,7 +36,7 @@ pub fn tell_ending(amount: Amount, ending: Ending, unswept: Ending?) -> Text {
   "{told} Unswept, it would have ended up at {words.stops(other.stops)}."
 }
 
-// The stories that take the most room. One grain's is always shorter.
+// The stories that take the most room. One grain's is always shorter, and so is the invitation.
 pub const longest: List<Text> = Stop.all.flat_map(fullest => [false, true].map(is_tie => {
   ending = Ending { stops: Stop.all.size, fullest, most: Amount.handful.size, is_tie }
   tell_ending(:handful, ending, ending)

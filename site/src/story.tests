@@ -2,7 +2,7 @@ import test_tabs
 import ./geometry { Point }
 import ./helpers/controls { handful, open_following, pinch, slide, steer_to }
 import ./helpers/grains { even_split_grain, middle_grain, one_stop_grain, petal }
-import ./helpers/readouts { tallies, told }
+import ./helpers/readouts { badges, told }
 
 test "a group's story tells of the end, so it's the same in every year" with test_tabs {
   set_time_limit(120s)
@@ -23,7 +23,7 @@ test "a group's story tells of the end, so it's the same in every year" with tes
 test "the brushes aren't said to spread a group that they gathered" with test_tabs {
   tab = open_following(pinch, middle_grain)
   slide(tab, year: 60)
-  expect tallies(tab) == [0, 0, 0, 0, 0, 0, 11, 67, 22, 0]
+  expect badges(tab) == [0, 0, 0, 0, 0, 0, 11, 67, 22, 0]
   expect told(tab)
     == "This pinch of 100 ends up at 3 stops. The Mangroves get the most, with 67 grains. Unswept, it would have ended up at all nine stops."
 }
@@ -33,7 +33,7 @@ test "a handful on the rim is a full one, and with no sweeping there's no compar
   set_time_limit(120s)
   tab = open_following(handful, Point { x: -7, y: -991 })
   slide(tab, minutes: 0, year: 60)
-  expect tallies(tab) == [186, 0, 0, 0, 0, 0, 0, 0, 214, 0]
+  expect badges(tab) == [186, 0, 0, 0, 0, 0, 0, 0, 214, 0]
   expect told(tab)
     == "This handful of 400 ends up at 2 stops. The Sea gets the most, with 214 grains."
 }
@@ -46,11 +46,11 @@ test "no stop is said to get the most if it gets them all, or ties" with test_ta
 
   steer_to(tab, even_split_grain)
   slide(tab, year: 60)
-  expect tallies(tab) == [0, 50, 50, 0, 0, 0, 0, 0, 0, 0]
+  expect badges(tab) == [0, 50, 50, 0, 0, 0, 0, 0, 0, 0]
   expect told(tab)
     == "This pinch of 100 ends up at 2 stops. The Footbridge gets 50 grains, as many as any. Unswept, it would have ended up at 1 stop."
   slide(tab, minutes: 0)
-  expect tallies(tab)[1] == 100
+  expect badges(tab)[1] == 100
 }
 
 test "in any rains, the story's stops are those that the map ends with, swept or not"
@@ -62,9 +62,9 @@ test "in any rains, the story's stops are those that the map ends with, swept or
   for rain in 0..=river.heaviest_rain {
     slide(tab, rain: rain)
     slide(tab, minutes: 0)
-    unswept = words.stops(tallies(tab).count(tally => tally > 0))
+    unswept = words.stops(badges(tab).count(members => members > 0))
     slide(tab, minutes: 1)
-    swept = words.stops(tallies(tab).count(tally => tally > 0))
+    swept = words.stops(badges(tab).count(members => members > 0))
     opening = if swept == "1 stop" {
       "All 400 grains"
     } else {
@@ -97,7 +97,7 @@ test "the Pouring Steps can get the most of a group" with test_tabs {
   set_time_limit(120s)
   tab = open_following(pinch, early_grain)
   slide(tab, year: 60)
-  expect tallies(tab) == [93, 7, 0, 0, 0, 0, 0, 0, 0, 0]
+  expect badges(tab) == [93, 7, 0, 0, 0, 0, 0, 0, 0, 0]
   expect told(tab)
     == "This pinch of 100 ends up at 2 stops. The Pouring Steps get the most, with 93 grains. Unswept, it would have ended up at 1 stop."
 }

@@ -1,8 +1,9 @@
 // The river, with each place's picture in its roundel.
 import ./dots { Dots }
-import ./following { Ring, RingAmong, Spotlight, Tally }
+import ./following
 import ./geometry { Point }
 import ./looking
+import ./marks { Badge, Ring, RingAmong, Spotlight }
 import ./pictures { Picture }
 import ./river { Place }
 import ./route { Line, map_height, map_width }
@@ -57,7 +58,7 @@ pub view TransitMap() {
       </svg>
     }
     // A roundel hides the travelers under it, so that the only grains seen there are its own.
-    for i, picture in scene.gallery key i { <Station picture={picture} tally_id="tally-{i}"/> }
+    for i, picture in scene.gallery key i { <Station picture={picture} badge_id="badge-{i}"/> }
     // This ring is drawn last, so that it still shows while its grain passes under a roundel.
     <svg id="followed" viewBox="0 0 {map_width} {map_height}" aria-hidden="true">
       if following.spot is some(spot) and @travelers.spots.has(spot) {
@@ -82,7 +83,7 @@ fn position(place: Place) -> Point {
   }
 }
 
-view Station(picture: Picture, tally_id: HtmlName) {
+view Station(picture: Picture, badge_id: HtmlName) {
   live title = "{words.title(picture.place)}"
   live at = position(picture.place)
   live members = following.members_at([picture.place])
@@ -95,7 +96,7 @@ view Station(picture: Picture, tally_id: HtmlName) {
     style.left="{100.0 * F64(@at.x) / F64(map_width)}%"
     style.top="{100.0 * F64(@at.y) / F64(map_height)}%"
     aria-label={@title}
-    aria-describedby={if following.has_group { some(tally_id) } else { none }}
+    aria-describedby={if following.has_group { some(badge_id) } else { none }}
     aria-pressed={looking.shown_places.has(picture.place)}
     on.click={
       looking.visit(picture.place)
@@ -117,7 +118,7 @@ view Station(picture: Picture, tally_id: HtmlName) {
     <span class="name">{@title}</span>
     <span class="count">{picture.grains.size.with_commas()}</span>
     if following.has_group {
-      <Tally id={tally_id} class="shoulder" count={@members.size} is_short={true}/>
+      <Badge id={badge_id} class="shoulder" count={@members.size} is_short={true}/>
     }
   </button>
 }

@@ -2,9 +2,11 @@
 import icons { Icon }
 import ./captions
 import ./dots
-import ./following { BlankTally, GrainPicker, RingAmong, Spotlight, Tally }
+import ./following
 import ./looking
 import ./mandala { grain_count }
+import ./marks { Badge, BlankBadge, RingAmong, Spotlight }
+import ./picker { GrainPicker }
 import ./room { Blank, Room, Steady }
 import ./sand { Disc, Glow, Sand }
 import ./scene
@@ -27,11 +29,11 @@ pub view Viewer() {
         <Room>
           <span class="numbers">
             <span class="share">{captions.share(looking.grains.size)}</span>
-            if following.has_group { <span><Tally count={@members.size}/></span> }
+            if following.has_group { <span><Badge count={@members.size}/></span> }
           </span>
           <span class="numbers">
             <Blank text={captions.share(grain_count - 1)}/>
-            <span><BlankTally/></span>
+            <span><BlankBadge/></span>
           </span>
         </Room>
       </p>

@@ -10,9 +10,9 @@ pub fn counts(tab: BrowserTab) -> List<Int> {
   tab.texts(css(".station .count")).map(text => number(text))
 }
 
-// How many of the group each place says that it has, in the same order.
-pub fn tallies(tab: BrowserTab) -> List<Int> {
-  tab.texts(css(".station .tally")).map(text => number(text.cut(' ').0))
+// How many of the group each place's badge says that it has, in the same order.
+pub fn badges(tab: BrowserTab) -> List<Int> {
+  tab.texts(css(".station .group-badge")).map(text => number(text.cut(' ').0))
 }
 
 // The places' names, in the same order.
@@ -27,7 +27,7 @@ pub fn settings(tab: BrowserTab) -> List<Text> { tab.texts(css(".setting")) }
 // The large picture's heading, its share of the sand, and the badge with its number of the group.
 pub fn heading(tab: BrowserTab) -> Text { text_of(tab, "#viewer h2") }
 pub fn share(tab: BrowserTab) -> Text { text_of(tab, ".share") }
-pub fn badge(tab: BrowserTab) -> Text { text_of(tab, "#viewer .tally") }
+pub fn badge(tab: BrowserTab) -> Text { text_of(tab, "#viewer .group-badge") }
 
 // Whether the large picture's caption has these words in it.
 pub fn says(tab: BrowserTab, text: Str) -> Bool { text_of(tab, ".caption").contains(text) }

@@ -8,9 +8,8 @@ circle { fill: none; vector-effect: non-scaling-stroke }
 
 .receding { stroke-opacity: 0.4 }
 
-.picker { cursor: crosshair }
-
-.tally, .blank-tally {
+/* Stet's look has a .badge of its own, with rules that don't suit these. */
+.group-badge, .blank-badge {
   min-width: 1.5em;
   padding: 0.1em 0.45em;
   border-radius: 1em;
@@ -20,8 +19,3 @@ circle { fill: none; vector-effect: non-scaling-stroke }
   font-variant-numeric: tabular-nums;
   box-decoration-break: clone;
 }
-
-.story { display: flex; flex-wrap: wrap; gap: 0.4rem 1rem; align-items: center; color: var(--mist) }
-.story p { flex: 1 1 17rem; align-items: center }
-
-.controls { display: flex; flex-wrap: wrap; gap: 0.4rem; align-items: center }
