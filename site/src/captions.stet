@@ -1,10 +1,9 @@
 // The caption under a picture, which is chosen by what the picture really shows.
 import ./gaps
 import ./likeness { Likeness }
-import ./mandala { Board, grain_count }
+import ./mandala { Board }
 import ./pictures { Picture, Timetable, picture_of }
-import ./river { Place, last_week }
-import ./words
+import ./river { last_week }
 
 pub type Sight =
   | poured_heap
@@ -61,44 +60,19 @@ pub table caption(seen: Sight, is_patient: Bool) -> Str {
 const sights: List<Sight> = Likeness.all.map(likeness => Sight.settled(likeness))
   + [Sight.poured_heap, :travelers, :still_water, :growing_stack, :full_stack]
 
-pub const every_caption: List<Text> =
-  sights.map(seen => caption(seen, false)) + [caption(:settled(:whole), true)]
+pub const every_caption: List<Text> = all_said_of(sights)
+
+// Most sights have one caption whatever the sweep, and it's listed once.
+fn all_said_of(all: [Sight]) -> List<Text> {
+  var found = List<Text>()
+  for seen in all {
+    for is_patient in [false, true] { _ = found.push_unique(caption(seen, is_patient)) }
+  }
+
+  found
+}
 
 // The page keeps room for these, so one that was left out could make it jump.
 claim every seen: Sight {
   every is_patient: Bool { every_caption.has(caption(seen, is_patient)) }
 }
-
-pub table Suggestion | label: Str {
-  wait               | "Let the years pass"
-  sweep_on           | "Keep sweeping"
-  sweep_briefly      | "Try a brief sweep"
-  visit_footbridge   | "Visit the footbridge"
-  visit_sandbar      | "Visit the smallest stop"
-}
-
-// What's worth trying next. Taken one after another, these make a tour of the idea.
-pub table suggestion(seen: Sight, place: Place, is_fully_swept: Bool) -> Suggestion {
-  :settled(:wedge) or :settled(:ribbons) | _                  | false => :sweep_on
-  :settled(:whole)                       | :resting(:sandbar) | _     => :sweep_briefly
-  :settled(:whole)                       | _                  | _     => :visit_sandbar
-  :still_water                           | _                  | _     => :visit_footbridge
-  _                                      | _                  | _     => :wait
-}
-
-pub fn heading(shown: [Place]) -> Text {
-  if shown == pictures.places { return "All Together" }
-  top = shown.last() else panic("a picture is always shown")
-  if shown.size == 1 { words.title(top) } else { "+ {words.title(top)}" }
-}
-
-// A place's own heading is shorter than the one for its turn.
-pub const longest_headings: List<Text> =
-  List.filled_by(pictures.places.size, top => heading(pictures.places[..top + 1]))
-
-pub fn share(count: Int) -> Text {
-  if count == grain_count { return "All {words.grains(count)}" }
-  "{count.with_commas()} of {words.grains(grain_count)}"
-}
-
-expect share(12_800) == "All 12,800 grains" and share(1) == "1 of 12,800 grains"

@@ -3,36 +3,37 @@ import icons { Icon }
 import ./captions
 import ./dots
 import ./following
+import ./headings
 import ./looking
-import ./mandala { grain_count }
 import ./marks { Badge, BlankBadge, RingAmong, Spotlight }
 import ./picker { GrainPicker }
 import ./room { Blank, Room, Steady }
 import ./sand { Disc, Glow, Sand }
 import ./scene
+import ./suggestions { Suggestion, suggestion }
 import ./sweep
 
 const lay_label = "Lay all pictures together"
 const take_label = "Take the pictures apart"
 
 pub view Viewer() {
-  live title = captions.heading(looking.shown_places)
+  live title = headings.heading(looking.shown_places)
   live at_home = dots.at_home(looking.grains)
-  live next = captions.suggestion(looking.sight, looking.place, scene.minutes == sweep.longest)
+  live next = suggestion(looking.sight, looking.place, scene.minutes == sweep.longest)
   live filling = dots.filling_width(looking.grains)
   live members = following.members_at(looking.shown_places)
 
   <section id="viewer" aria-label="The picture">
     <hgroup>
-      <h2><Steady text={@title} others={captions.longest_headings}/></h2>
+      <h2><Steady text={@title} others={headings.longest_headings}/></h2>
       <p>
         <Room>
           <span class="numbers">
-            <span class="share">{captions.share(looking.grains.size)}</span>
+            <span class="share">{headings.share(looking.grains.size)}</span>
             if following.has_group { <span><Badge count={@members.size}/></span> }
           </span>
           <span class="numbers">
-            <Blank text={captions.share(grain_count - 1)}/>
+            <Blank text={headings.share(headings.widest_count)}/>
             <span><BlankBadge/></span>
           </span>
         </Room>
@@ -58,7 +59,7 @@ pub view Viewer() {
     </p>
     <div class="row">
       <button class="primary" on.click={take_up(@next)}>
-        <Steady text={@next.label} others={captions.Suggestion.all.map(one => one.label)}/>
+        <Steady text={@next.label} others={Suggestion.all.map(one => one.label)}/>
       </button>
       <button
         on.click={if looking.is_stacking { looking.take_apart() } else { looking.lay_together() }}
@@ -81,8 +82,8 @@ view GuideLines() {
   </g>
 }
 
-fn take_up(suggestion: captions.Suggestion) {
-  match suggestion {
+fn take_up(suggested: Suggestion) {
+  match suggested {
     :wait => scene.play()
     :sweep_on => scene.sweep_on()
     :sweep_briefly => scene.sweep_for(scene.brief_sweep)

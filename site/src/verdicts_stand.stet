@@ -1,4 +1,4 @@
-// The captions are quiet: proved for every sweep and every strength of rain.
+// A caption keeps its verdict as the years pass: proved for every sweep and every strength of rain.
 import ./captions { sight }
 import ./mandala { Board }
 import ./pictures { Timetable, picture_of }
