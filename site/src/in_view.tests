@@ -2,7 +2,10 @@
 import test_tabs { BoundingBox, BrowserTab, css }
 import ./helpers/controls { handful, open_following, slide }
 import ./helpers/grains { middle_grain }
-import ./helpers/layout { Pointer, expect_in_view, expect_inside, expect_no_overlaps, open_with, sliders, whole_window, windows }
+import ./helpers/layout {
+  Pointer, expect_in_view, expect_inside, expect_no_overlaps, open_with, sliders, whole_window,
+  windows,
+}
 import ./helpers/readouts { badge, heading }
 import ./helpers/scenes { go_to, longest_words }
 import ./helpers/stacks { at_each_turn }

@@ -25,15 +25,20 @@ pub view Spotlight(members: List<Grain>, width: Int, children: view()) {
   if following.has_group { <BrightSand dots={dots.at_home(members)} width={width}/> }
 }
 
-// How many of the group a picture has. Where there's no room for words, only a screen reader gets
-// them.
-pub view Badge(count: Int, is_short: Bool = false, ...span) {
-  <span class="group-badge" ...>
-    "{count}"<span class.sr-only={is_short}>" of the {following.amount.name}"</span>
-  </span>
-}
+// How many of the group a picture has. A short badge's words are only for a screen reader, and a
+// blank one only takes up room.
+pub view Badge(
+  count: Int,
+  amount: Amount,
+  is_short: Bool = false,
+  is_blank: Bool = false,
+  ...span,
+) {
+  live of_what = " of the {amount.name}"
 
-// This takes up as much room as the widest Badge.
-pub view BlankBadge() {
-  <Blank class="blank-badge" text="{Amount.handful.size} of the {Amount.handful.name}"/>
+  if is_blank {
+    <Blank class="blank-badge" text="{count}{@of_what}"/>
+  } else {
+    <span class="group-badge" ...>"{count}"<span class.sr-only={is_short}>{@of_what}</span></span>
+  }
 }

@@ -1,7 +1,10 @@
 // Each slider's name and setting are whole and apart, and no setting moves a track.
 import test_tabs { BoundingBox, BrowserTab, css, wait }
 import ./helpers/controls { slide }
-import ./helpers/layout { Pointer, expect_in_view, expect_inside, expect_no_overlaps, open_with, sliders, whole_window, windows }
+import ./helpers/layout {
+  Pointer, expect_in_view, expect_inside, expect_no_overlaps, open_with, sliders, whole_window,
+  windows,
+}
 import ./helpers/readouts { settings }
 
 with test_tabs

@@ -16,7 +16,6 @@ section {
 
 /* A name never gives way. A setting can wrap, but its room is never narrower than a word. */
 .slider { display: grid; grid-template-columns: max-content 1fr; column-gap: 0.5rem; align-items: center; align-self: start }
-.setting :global(.room) { grid-template-columns: auto }
 
 label { display: flex; gap: 0.45rem; align-items: center; color: var(--ivory); font-weight: 500 }
 .setting { color: var(--saffron); text-align: end; font-variant-numeric: tabular-nums }

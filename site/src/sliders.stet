@@ -7,51 +7,40 @@ import ./words
 
 pub view Sliders() {
   <section aria-label="Sliders">
-    <div class="slider">
-      <label for="sweeping"><Icon name={icons.brush}/>"Sweeping"</label>
-      <span class="setting">
-        <Steady text={words.sweeping(scene.minutes)} others={words.all_sweeps}/>
-      </span>
-      <input
-        id="sweeping"
-        type="range"
-        min="0"
-        max={sweep.longest}
-        aria-valuetext={words.sweeping(scene.minutes)}
-        value={scene.minutes}
-        on.input={scene.sweep_for(value)}
-      />
-      <small>"How long the brushes mix the sand."</small>
-    </div>
-    <div class="slider">
-      <label for="rains"><Icon name={icons.cloud_rain}/>"Rains"</label>
-      <span class="setting"><Steady text={words.rains(scene.rain)} others={words.all_rains}/></span>
-      <input
-        id="rains"
-        type="range"
-        min="0"
-        max={river.heaviest_rain}
-        aria-valuetext={words.rains(scene.rain)}
-        value={scene.rain}
-        on.input={scene.set_rain(value)}
-      />
-      <small>"Heavier rains take more to the sea, sooner."</small>
-    </div>
-    <div class="slider">
-      <label for="years"><Icon name={icons.hourglass}/>"Years"</label>
-      <span class="setting"><Steady text={words.time(scene.week)} others={words.all_times}/></span>
-      <input
-        id="years"
-        type="range"
-        min="0"
-        max={river.last_week}
-        step={scene.weeks_in_a_season}
-        aria-valuetext={words.time(scene.week)}
-        value={scene.week}
-        on.input={scene.go_to(value)}
-      />
-      <small>"Slide back, and every grain retraces its journey."</small>
-    </div>
+    <Slider
+      id="sweeping"
+      title="Sweeping"
+      icon={icons.brush}
+      hint="How long the brushes mix the sand."
+      setting={words.sweeping(scene.minutes)}
+      all_settings={words.all_sweeps}
+      max={sweep.longest}
+      value={scene.minutes}
+      on.input={scene.sweep_for(value)}
+    />
+    <Slider
+      id="rains"
+      title="Rains"
+      icon={icons.cloud_rain}
+      hint="Heavier rains take more to the sea, sooner."
+      setting={words.rains(scene.rain)}
+      all_settings={words.all_rains}
+      max={river.heaviest_rain}
+      value={scene.rain}
+      on.input={scene.set_rain(value)}
+    />
+    <Slider
+      id="years"
+      title="Years"
+      icon={icons.hourglass}
+      hint="Slide back, and every grain retraces its journey."
+      setting={words.time(scene.week)}
+      all_settings={words.all_times}
+      max={river.last_week}
+      step={scene.weeks_in_a_season}
+      value={scene.week}
+      on.input={scene.go_to(value)}
+    />
     <button class="play" on.click={if scene.play.running { scene.pause() } else { scene.play() }}>
       if scene.play.running {
         <Icon name={icons.pause}/>"Pause"
@@ -62,4 +51,24 @@ pub view Sliders() {
       }
     </button>
   </section>
+}
+
+// `setting` is the slider's value in words. It has room for `all_settings`, so no track ever moves.
+view Slider(
+  id: HtmlName,
+  title: Str,
+  icon: icons.Drawing,
+  hint: Str,
+  setting: Str,
+  all_settings: List<Text>,
+  ...input,
+) {
+  <div class="slider">
+    <label for={id}><Icon name={icon}/>{title}</label>
+    <span class="setting">
+      <Steady text={setting} others={all_settings} holds_whole_words={true}/>
+    </span>
+    <input id={id} type="range" min="0" aria-valuetext={setting} .../>
+    <small>{hint}</small>
+  </div>
 }

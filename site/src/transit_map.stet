@@ -118,7 +118,13 @@ view Station(picture: Picture, badge_id: HtmlName) {
     <span class="name">{@title}</span>
     <span class="count">{picture.grains.size.with_commas()}</span>
     if following.has_group {
-      <Badge id={badge_id} class="shoulder" count={@members.size} is_short={true}/>
+      <Badge
+        id={badge_id}
+        class="shoulder"
+        count={@members.size}
+        amount={following.amount}
+        is_short={true}
+      />
     }
   </button>
 }

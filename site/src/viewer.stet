@@ -3,9 +3,10 @@ import icons { Icon }
 import ./captions
 import ./dots
 import ./following
+import ./group { Amount }
 import ./headings
 import ./looking
-import ./marks { Badge, BlankBadge, RingAmong, Spotlight }
+import ./marks { Badge, RingAmong, Spotlight }
 import ./picker { GrainPicker }
 import ./room { Blank, Room, Steady }
 import ./sand { Disc, Glow, Sand }
@@ -28,14 +29,17 @@ pub view Viewer() {
       <h2><Steady text={@title} others={headings.longest_headings}/></h2>
       <p>
         <Room>
-          <span class="numbers">
-            <span class="share">{headings.share(looking.grains.size)}</span>
-            if following.has_group { <span><Badge count={@members.size}/></span> }
-          </span>
-          <span class="numbers">
-            <Blank text={headings.share(headings.widest_count)}/>
-            <span><BlankBadge/></span>
-          </span>
+          <Numbers
+            grains={looking.grains.size}
+            members={@members.size}
+            group={if following.has_group { some(following.amount) } else { none }}
+          />
+          <Numbers
+            grains={headings.widest_count}
+            members={Amount.handful.size}
+            group={:handful}
+            is_blank={true}
+          />
         </Room>
       </p>
     </hgroup>
@@ -72,6 +76,19 @@ pub view Viewer() {
       </button>
     </div>
   </section>
+}
+
+// A picture's share of the sand, and how many members it has of a group, if one is followed. A
+// blank row only takes up room.
+view Numbers(grains: Int, members: Int, group: Amount?, is_blank: Bool = false) {
+  live share = headings.share(grains)
+
+  <span class="numbers">
+    if is_blank { <Blank text={@share}/> } else { <span class="share">{@share}</span> }
+    if group is some(amount) {
+      <span><Badge count={members} amount={amount} is_blank={is_blank}/></span>
+    }
+  </span>
 }
 
 // The lines that were ruled on the board before any sand was laid.
