@@ -5,7 +5,6 @@
 /* The page is always dark, since loose grains of color are lost on white. */
 :root {
   --font-heading: "Iowan Old Style", "Palatino Linotype", Palatino, Georgia, "Liberation Serif", serif;
-  --sliders-height: 8rem;
   --night: #11161f;
   --land: #171e2a;
   --slate: #090c12;
@@ -24,6 +23,10 @@
   --saffron: #fbc23c;
   --chalk: #f1e9d6;
 }
+
+/* This must be at least as tall as the bar that src/sliders.css lays out, since app.css keeps so much
+   of the window's foot clear for it. If it's too little, the tests in in_view.tests fail. */
+:root { --sliders-height: 8rem }
 
 body { background: var(--night) }
 

@@ -7,14 +7,19 @@ pub type Color = wine | madder | lapis | sky | jade | mint | amber | saffron | c
 
 const folds = 8.0
 
+// Where the heart, the star and the petals end, as fractions of the radius.
+pub const heart_edge = 0.219
+pub const star_edge = 0.687
+pub const petals_edge = 0.937
+
 // `distance` runs from 0 at the center to 1 at the rim.
 pub fn color_at(distance: F64, turns: F64) -> Color {
   // This is 0 along a point of the star, and 1 halfway between two points.
   between = 1.0 - ((turns * folds).floor_mod(1.0) * 2.0 - 1.0).abs()
 
-  if distance < 0.219 { return heart(distance, between) }
-  if distance < 0.687 { return star(distance, between) }
-  if distance < 0.937 { return petals(distance, between) }
+  if distance < heart_edge { return heart(distance, between) }
+  if distance < star_edge { return star(distance, between) }
+  if distance < petals_edge { return petals(distance, between) }
   rim(distance, between)
 }
 

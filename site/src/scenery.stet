@@ -12,7 +12,7 @@ pub view Scenery(rain: Rain) {
       <path d="M{x} {y}v-34h-42l42-96l42 96h-42"/>
     }
   </g>
-  <path class="sea" d="M3200 1880H2900L2380 2400V2740L2070 3050H3200Z"/>
+  <path class="sea" d="M{map_width} 1880H2900L2380 2400V2740L2070 {map_height}H{map_width}Z"/>
   <g class="waves">
     for (x, y) in [(2920, 2040), (2990, 2180), (2330, 2950), (3000, 2920), (2460, 2790)] key x {
       <path d="M{x} {y}q20-26 40 0t40 0t40 0t40 0"/>

@@ -1,4 +1,5 @@
-/* The sliders stay in reach, whichever drawing is on the screen. */
+/* The sliders stay in reach, whichever drawing is on the screen. If the bar gets any taller, raise
+   --sliders-height in style.css to cover it. */
 section {
   position: sticky;
   bottom: 0;

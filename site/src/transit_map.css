@@ -2,7 +2,6 @@ section {
   position: relative;
   container-type: inline-size;
   width: 100%;
-  aspect-ratio: 3200 / 3050;
   overflow: clip;
   border-radius: 1rem;
   background: var(--land);

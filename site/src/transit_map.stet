@@ -29,7 +29,7 @@ pub view TransitMap() {
   live members_afloat =
     @line.afloat(@members, scene.journeys, scene.rain, scene.week, layer_count: 4)
 
-  <section id="map" aria-label="The river">
+  <section id="map" aria-label="The river" style.aspect-ratio="{map_width} / {map_height}">
     <svg viewBox="0 0 {map_width} {map_height}" aria-hidden="true">
       <Scenery rain={scene.rain}/>
       <polyline class="banks" points={@outline} stroke-width={route.river_width(scene.rain) + 16}/>

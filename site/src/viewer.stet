@@ -6,7 +6,9 @@ import ./following
 import ./group { Amount }
 import ./headings
 import ./looking
+import ./mandala
 import ./marks { Badge, RingAmong, Spotlight }
+import ./pattern { heart_edge, petals_edge, star_edge }
 import ./picker { GrainPicker }
 import ./room { Blank, Room, Steady }
 import ./sand { Disc, Glow, Sand }
@@ -93,11 +95,17 @@ view Numbers(grains: Int, members: Int, group: Amount?, is_blank: Bool = false) 
 
 // The lines that were ruled on the board before any sand was laid.
 view GuideLines() {
+  reach = on_board(petals_edge)
+
   <g class="guides">
-    for radius in [219, 687, 937] { <circle r={radius}/> }
-    for degrees in [0, 45, 90, 135] { <line y1="-937" y2="937" transform="rotate({degrees})"/> }
+    for radius in [heart_edge, star_edge, petals_edge].map(on_board) { <circle r={radius}/> }
+    for degrees in [0, 45, 90, 135] {
+      <line y1={-reach} y2={reach} transform="rotate({degrees})"/>
+    }
   </g>
 }
+
+fn on_board(fraction: F64) -> Int { (fraction * F64(mandala.radius)).round().to_int_clamped() }
 
 fn take_up(suggested: Suggestion) {
   match suggested {

@@ -18,6 +18,15 @@ test "touching a place shows its own grains, name and count" {
   }
 }
 
+test "the guide lines are ruled where the heart, the star and the petals end" {
+  tab = open_tab("/")
+  for at, radius in ["219", "687", "937"] {
+    expect tab.attribute(css(".guides circle:nth-of-type({at + 1})"), "r") == radius
+  }
+
+  expect tab.count(css(".guides line[y1='-937'][y2='937']")) == 4
+}
+
 // The dots in each layer of the wash.
 fn wash(tab: BrowserTab) -> List<List<Dot>> {
   layers = tab.count(css(".glow > *"))
