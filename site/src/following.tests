@@ -1,13 +1,13 @@
 import random
 import test_tabs { BrowserTab, css, open_tab, wait }
+import ./geometry { Point, origin }
 import ./helpers/controls { handful, key_toward, open_following, pinch, slide, touch }
 import ./helpers/drawings { Dot, bright, drawn, in_order, rims, ring, roundel }
 import ./helpers/grains { passing_grain, petal }
 import ./helpers/layout { open_with }
-import ./helpers/readouts { badge, badges, counts, ringed, says, titles, told }
+import ./helpers/readouts { badge, badges, counts, number, ringed, says, titles, told }
 import ./helpers/stacks { at_each_turn }
 import ./sweep
-import ./geometry { Point, origin }
 
 with test_tabs
 
@@ -218,6 +218,17 @@ test "another size keeps the followed grain, and the button names the size" {
   expect ring(tab, "#laid") == home and badges(tab).sum() == 100
   tab.click("Let it go")
   expect tab.is_visible("Follow a pinch")
+}
+
+test "in a group, the followed grain's ring is finer, and it's wider in a small picture" {
+  tab = open_tab("/")
+  tab.click("Follow a grain")
+  small = css(".station .ring")
+  alone = number(tab.attribute(small, "r") else "")
+  expect tab.count(css(".ring")) == 4 and tab.count(css(".ring.fine")) == 0
+
+  tab.click(pinch)
+  expect tab.count(css(".ring.fine")) == 4 and number(tab.attribute(small, "r") else "") > alone
 }
 
 test "bare slate lets a group go, and a touched grain brings one of the same size" {
