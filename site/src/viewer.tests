@@ -2,7 +2,7 @@ import test_tabs { BrowserTab, css, open_tab, wait }
 import ./geometry { Point, origin }
 import ./helpers/controls { slide }
 import ./helpers/drawings { Dot, drawn, in_order, roundel }
-import ./helpers/readouts { counts, heading, says, share, titles }
+import ./helpers/readouts { caption, counts, heading, says, share, titles }
 
 with test_tabs
 
@@ -117,8 +117,8 @@ test "the footbridge's caption makes up its mind just once as the years pass" {
   var said = List<Text>()
   for year in 0..=60 {
     slide(tab, year: year)
-    caption = tab.texts(css(".caption"))[0]
-    if said.last() != caption { said.push(caption) }
+    now = caption(tab)
+    if said.last() != now { said.push(now) }
   }
 
   // No sand, then too soon to say, and then what it shows.

@@ -29,8 +29,9 @@ pub fn heading(tab: BrowserTab) -> Text { text_of(tab, "#viewer h2") }
 pub fn share(tab: BrowserTab) -> Text { text_of(tab, ".share") }
 pub fn badge(tab: BrowserTab) -> Text { text_of(tab, "#viewer .group-badge") }
 
-// Whether the large picture's caption has these words in it.
-pub fn says(tab: BrowserTab, text: Str) -> Bool { text_of(tab, ".caption").contains(text) }
+// The large picture's caption, and whether it has these words in it.
+pub fn caption(tab: BrowserTab) -> Text { text_of(tab, ".caption") }
+pub fn says(tab: BrowserTab, text: Str) -> Bool { caption(tab).contains(text) }
 
 // Whether it has the caption that closes a stack.
 pub fn is_closing(tab: BrowserTab) -> Bool { says(tab, "Every grain is somewhere.") }
